@@ -1,0 +1,172 @@
+// Reads a script. README.md describes the format.
+import ./backlog { Line }
+import ./kernel { Kernel, PerKernel }
+import ./nanos { Nanos }
+import ./script { Action, Interrupt, Script, Step, Task, TaskId, Timer }
+
+pub data InvalidLine { number: Int, message: Text }
+
+// What's wrong with the line that's being read.
+type Mistake { message: Text }
+
+type Parser {
+  interrupts: List<Interrupt> = [],
+  lines: Map<Text, Line> = Map(),
+  services: Map<Text, (Kernel, Nanos)> = Map(),
+  tasks: Map<Text, Task> = Map(),
+  open: OpenTask? = none,
+}
+
+// A task whose `end` hasn't been read yet.
+type OpenTask { task: Task, line_number: Int, is_masked: Bool = false }
+
+pub fn parse(text: Str) -> Script fails InvalidLine {
+  var parser = Parser {}
+  for index, line in text.lines() {
+    words = line.cut('#').0.words().list()
+    if words.is_empty() { continue }
+    parser.read_line(words, index + 1) catch mistake {
+      fail InvalidLine { number: index + 1, message: mistake.message }
+    }
+  }
+
+  if parser.open is some(open) {
+    fail InvalidLine { number: open.line_number, message: "task {open.task.name} has no end" }
+  }
+
+  link(parser.interrupts, parser.tasks.values())
+}
+
+// Puts the tasks in the order in which they run, and tells each interrupt which ones it wakes.
+fn link(take interrupts: List<Interrupt>, take tasks: List<Task>) -> Script {
+  tasks.sort_by(task => -task.priority)
+  for id, task in tasks { interrupts[task.line].wakes.of(task.home).push(TaskId(id)) }
+  Script { interrupts, tasks }
+}
+
+fn Parser.read_line(edit self, words: [Str], line_number: Int) {
+  if @open.take() is some(open) { return @read_step(open, words, line_number) }
+  match words {
+    ["interrupt", name, ..] => @read_interrupt(name, words[2..])
+    ["service", name, ..] => @read_service(name, words[2..])
+    ["task", name, ..] => @open = OpenTask { task: @read_task(name, words[2..]), line_number }
+    else => fail Mistake { message: "expected interrupt, service or task, and then a name" }
+  }
+}
+
+fn Parser.read_interrupt(edit self, name: Str, words: [Str]) {
+  check_name(name, is_taken: @lines.has(name))
+  settings = read_settings(words, ["urgent", "ordinary", "every", "from"])
+  handler_time = PerKernel { urgent: settings.time("urgent"), ordinary: settings.time("ordinary") }
+  if handler_time.urgent is none and handler_time.ordinary is none {
+    fail Mistake { message: "an interrupt needs an urgent handler, an ordinary one or both" }
+  }
+
+  @lines[name] = @interrupts.size
+  @interrupts.push(Interrupt { name, handler_time, timer: read_timer(settings) })
+}
+
+fn read_timer(settings: Settings) -> Timer? {
+  first = settings.time("from")
+  period = settings.time("every") else {
+    if first is not none { fail Mistake { message: "from needs every" } }
+    return none
+  }
+
+  if period == 0 { fail Mistake { message: "a timer's period can't be zero" } }
+  Timer { first: first else 0, period }
+}
+
+fn Parser.read_service(edit self, name: Str, words: [Str]) {
+  check_name(name, is_taken: @services.has(name))
+  [kernel, time] = words else fail Mistake { message: "expected service NAME KERNEL TIME" }
+  @services[name] = (read_kernel(kernel), read_time(time))
+}
+
+fn Parser.read_task(self, name: Str, words: [Str]) -> Task {
+  check_name(name, is_taken: @tasks.has(name))
+  home = read_kernel(words.first() else "")
+  settings = read_settings(words[1..], ["on", "priority", "deadline"])
+  source = settings.values.get("on") else fail Mistake { message: "a task needs on INTERRUPT" }
+  line = @lines.get(source) else fail Mistake { message: "no interrupt {source} is declared above" }
+  if @interrupts[line].handler_time.of(home) is none {
+    fail Mistake { message: "{source} has no {home.name} handler to wake this task" }
+  }
+
+  priority = (settings.values.get("priority") else "0").parse_digits(10)
+    else fail Mistake { message: "a priority is a whole number, 0 or more" }
+  Task { name, home, line, priority, deadline: settings.time("deadline") }
+}
+
+fn Parser.read_step(edit self, take open: OpenTask, words: [Str], line_number: Int) {
+  action = @read_action(words)
+  if open.refusal(action) is some(message) { fail Mistake { message } }
+  open.task.steps.push(Step { action, call: words.join(" "), line_number })
+  if action is :mask | :unmask { open.is_masked = action is :mask }
+  if action is :end { @tasks[open.task.name] = open.task } else { @open = open }
+}
+
+fn Parser.read_action(self, words: [Str]) -> Action {
+  match words {
+    ["compute", time] => :compute(read_time(time))
+    ["call", name] => {
+      (kernel, time) = @services.get(name)
+        else fail Mistake { message: "no service {name} is declared above" }
+      :service(kernel, time)
+    }
+    ["mask"] => :mask
+    ["unmask"] => :unmask
+    ["end"] => :end
+    else => fail Mistake { message: "expected compute TIME, call SERVICE, mask, unmask or end" }
+  }
+}
+
+// Says why a task can't do this next. A task that left the ordinary kernel or ended while it was
+// masked would leave nobody there to unmask it.
+fn OpenTask.refusal(self, action: Action) -> Str? {
+  match action {
+    :service(:urgent, _) if @task.home == :ordinary =>
+      "an ordinary task can't call an urgent service"
+    :service(:urgent, _) if @is_masked => "unmask before calling an urgent service"
+    :mask if @is_masked => "this task has already masked"
+    :unmask if not @is_masked => "this task hasn't masked"
+    :end if @is_masked => "unmask before the end"
+    else => none
+  }
+}
+
+// The pairs of words, such as `priority 5`, that end a declaration.
+type Settings { values: Map<Text, Text> }
+
+fn read_settings(words: [Str], keys: [Str]) -> Settings {
+  var values = Map<Text, Text>()
+  for at in 0..words.size by 2 {
+    key = words[at]
+    if not keys.has(key) {
+      fail Mistake { message: "{key} isn't one of {keys.join(", ")}" }
+    }
+
+    if values.has(key) { fail Mistake { message: "{key} is given twice" } }
+    values[key] = words.get(at + 1) else fail Mistake { message: "{key} needs a value" }
+  }
+
+  Settings { values }
+}
+
+fn Settings.time(self, key: Str) -> Nanos? { read_time(try @values.get(key)) }
+
+fn read_time(word: Str) -> Nanos {
+  nanos.parse(word) else fail Mistake { message: "{word} isn't a time such as 40us or 1.5ms" }
+}
+
+fn read_kernel(word: Str) -> Kernel {
+  Kernel.from_name(word) else fail Mistake { message: "expected urgent or ordinary after the name" }
+}
+
+fn check_name(name: Str, is_taken: Bool) {
+  if not name.bytes.all(byte => byte.is_letter() or byte.is_digit() or byte is '_' | '-' | '.') {
+    fail Mistake { message: "a name has only ASCII letters, digits, _, - and ." }
+  }
+
+  if is_taken { fail Mistake { message: "{name} is already declared" } }
+}

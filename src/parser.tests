@@ -1,0 +1,90 @@
+const declarations = """
+  interrupt wheel urgent 5us  # a comment
+  interrupt tick ordinary 1ms every 4ms from 1ms
+  service grip urgent 15us
+  service log ordinary 2ms
+
+  """
+
+test "interrupts and a task" {
+  script = parse(declarations + "task t urgent deadline 1ms on wheel\n\n\tcall  log\r\nend")
+  [wheel, tick] = script.interrupts else panic("two are declared")
+  expect wheel.handler_time.urgent == 5_000 and wheel.handler_time.ordinary is none
+  expect wheel.timer is none and tick.timer == Timer { first: 1_000_000, period: 4_000_000 }
+  expect wheel.wakes.urgent == [0] and wheel.wakes.ordinary.is_empty()
+  steps: List<Step> = [
+    Step { action: :service(:ordinary, 2_000_000), call: "call log", line_number: 7 },
+    Step { action: :end, call: "end", line_number: 8 },
+  ]
+  expect script.tasks
+    == [Task { name: "t", home: :urgent, line: 0, priority: 0, deadline: 1_000_000, steps }]
+}
+
+test "tasks are ordered by priority, and then as they're declared" {
+  script = parse(
+    declarations + """
+      task c ordinary on tick
+      end
+      task b ordinary on tick priority 2
+      end
+      task a ordinary on tick priority 2
+      end
+      task d urgent on wheel priority 1
+      end
+      """
+  )
+  expect script.tasks.map(task => task.name) == ["b", "a", "d", "c"]
+  expect script.interrupts[1].wakes.ordinary == [0, 1, 3]
+}
+
+// The mistake has to be on the last of the lines.
+fn expect_refused(lines: Str, message: Str) {
+  number = 4 + lines.lines().size
+  expect parse(declarations + lines) fails InvalidLine { number, message }
+}
+
+test "mistakes in declarations" {
+  expect_refused("compute 1ms", "expected interrupt, service or task, and then a name")
+  expect_refused("interrupt wheel urgent 1us", "wheel is already declared")
+  expect_refused("interrupt a/b urgent 1us", "a name has only ASCII letters, digits, _, - and .")
+  expect_refused("interrupt a", "an interrupt needs an urgent handler, an ordinary one or both")
+  expect_refused("interrupt a urgent", "urgent needs a value")
+  expect_refused("interrupt a urgent 5", "5 isn't a time such as 40us or 1.5ms")
+  expect_refused("interrupt a urgent 1s urgent 2s", "urgent is given twice")
+  expect_refused("interrupt a soon 1s", "soon isn't one of urgent, ordinary, every, from")
+  expect_refused("interrupt a urgent 1s every 0s", "a timer's period can't be zero")
+  expect_refused("interrupt a urgent 1s from 1s", "from needs every")
+  expect_refused("service log urgent 1s", "log is already declared")
+  expect_refused("service a 1s", "expected service NAME KERNEL TIME")
+  expect_refused("task t", "expected urgent or ordinary after the name")
+  expect_refused("task t urgent", "a task needs on INTERRUPT")
+  expect_refused("task t urgent on axle", "no interrupt axle is declared above")
+  expect_refused("task t urgent on tick", "tick has no urgent handler to wake this task")
+  expect_refused("task t urgent on wheel priority -1", "a priority is a whole number, 0 or more")
+  expect_refused("task t urgent on wheel", "task t has no end")
+  expect_refused("task t urgent on wheel\nend\ntask t urgent on wheel", "t is already declared")
+}
+
+test "mistakes in steps" {
+  task = "task t urgent on wheel\n"
+  expect_refused(task + "jump", "expected compute TIME, call SERVICE, mask, unmask or end")
+  expect_refused(task + "call print", "no service print is declared above")
+  expect_refused(task + "unmask", "this task hasn't masked")
+  expect_refused(task + "mask\nmask", "this task has already masked")
+  expect_refused(task + "mask\nend", "unmask before the end")
+  expect_refused(task + "mask\ncall grip", "unmask before calling an urgent service")
+  expect_refused(
+    "task t ordinary on tick\ncall grip",
+    "an ordinary task can't call an urgent service",
+  )
+}
+
+test "a damaged script is read or refused, and never crashes" (position: u16, byte: u8?) {
+  var text = copy (declarations + "task t urgent on wheel priority 3\nmask\nunmask\nend").bytes
+  at = Int(position) % text.size
+  if byte is some(new_byte) { text[at] = new_byte } else { text.truncate(at) }
+  _ = parse(text.utf8_lossy()) catch mistake {
+    expect mistake.number >= 1
+    return
+  }
+}
