@@ -1,0 +1,88 @@
+import ./parser
+
+// Runs a script on events, and returns every notice with its time.
+fn timeline(script: Str, events: [(Nanos, Line)]) -> List<(Nanos, Notice)> {
+  var machine = Machine(parser.parse(script)), notices = List<(Nanos, Notice)>()
+  for (time, line) in events {
+    machine.deliver(time, line, (state, notice) => notices.push((state.now, notice)))
+  }
+
+  machine.drain((state, notice) => notices.push((state.now, notice)))
+  notices
+}
+
+fn times_of(wanted: Notice, notices: [(Nanos, Notice)]) -> List<Nanos> {
+  notices.filter(((_, notice)) => notice == wanted).map(((time, _)) => time)
+}
+
+const wheel = 0
+const disk = 1
+const key = 2
+
+// The task payroll masks for 100ns, from 1ns after a key is pressed.
+const office = """
+  interrupt wheel urgent 2ns
+  interrupt disk ordinary 3ns
+  interrupt key ordinary 1ns
+  service grip urgent 5ns
+  service log ordinary 7ns
+  task payroll ordinary on key
+    mask
+    compute 100ns
+    unmask
+  end
+
+  """
+
+test "an urgent handler and its task run at once, in the middle of a masked section" {
+  script = office + "task brake urgent on wheel priority 1\ncall grip\nend"
+  notices = timeline(script, [(0, key), (50, wheel)])
+  expect times_of(:started(:urgent, wheel), notices) == [50]
+  expect times_of(:finished(0), notices) == [57]
+  expect times_of(:unmasked(1), notices) == [108]
+}
+
+test "deferred events are replayed by line, before the task goes on" {
+  notices = timeline(office, [(0, key), (10, disk), (20, key), (30, disk), (30, disk)])
+  expect times_of(:started(:ordinary, disk), notices) == [101, 104, 107]
+  expect times_of(:started(:ordinary, key), notices) == [0, 110]
+  expect times_of(:finished(0), notices) == [111, 211]
+}
+
+test "a task that strays waits behind the mask, and comes back for an urgent service" {
+  script = office + "task weigh urgent on wheel priority 1\ncall log\ncall grip\ncall log\nend"
+  notices = timeline(script, [(0, key), (50, wheel)])
+  expect notices.filter(((_, notice)) => notice is :crossed(_, _, _)) == [
+    (52, :crossed(0, :ordinary, 0)),
+    (110, :crossed(0, :urgent, 1)),
+    (115, :crossed(0, :ordinary, 2)),
+    (122, :crossed(0, :urgent, 3)),
+  ]
+  expect times_of(:finished(0), notices) == [122]
+}
+
+test "an urgent task that masks has strayed, and can't hold off an urgent handler" {
+  script = office + "task rogue urgent on wheel priority 1\nmask\ncompute 20ns\nunmask\nend"
+  notices = timeline(script, [(0, wheel), (10, wheel)])
+  expect times_of(:crossed(0, :ordinary, 0), notices) == [2, 24]
+  expect times_of(:started(:urgent, wheel), notices) == [0, 10]
+}
+
+test "a job whose work ends just as an event arrives has finished" {
+  script = office + "task brake urgent on wheel priority 1\ncall grip\nend"
+  expect times_of(:finished(0), timeline(script, [(0, wheel), (7, wheel)])) == [7, 14]
+}
+
+test "events that arrive together are served by line, whichever is listed first" {
+  script = "interrupt a urgent 2ns\ninterrupt b urgent 2ns"
+  notices = timeline(script, [(5, 1), (5, 0)])
+  expect times_of(:started(:urgent, 0), notices) == [5]
+  expect times_of(:started(:urgent, 1), notices) == [7]
+}
+
+test "work that would run past the largest time fails" {
+  script = "interrupt a urgent 10ns"
+  expect times_of(:handled(:urgent, 0), timeline(script, [(Int.max_value() - 10, 0)]))
+    == [Int.max_value()]
+  expect timeline(script, [(Int.max_value() - 9, 0)]) fails OutOfTime {}
+}
