@@ -32,6 +32,9 @@ pub type Machine {
   masked_by: TaskId? = none,
 }
   claim @pipeline.is_masked == (@masked_by is not none)
+  claim every kernel: Kernel {
+    if @pipeline.stages.of(kernel).running is none { @handler_spent.of(kernel) == 0 }
+  }
 
 pub fn Machine.new(take script: Script) -> Machine {
   Machine {
@@ -54,6 +57,12 @@ pub fn Machine.deliver<E>(edit self, time: Nanos, line: Line, tell: fn(Machine, 
 
 // Runs the machine until it has no work left.
 pub fn Machine.drain<E>(edit self, tell: fn(Machine, Notice) fails E) {
+  claim if succeeds {
+    not @pipeline.is_masked
+      and (every kernel: Kernel, line: Line { @owed(kernel, line) == 0 })
+      and every member in @scheduler.members { member.jobs == 0 }
+  }
+
   @run(Int.max_value(), tell)
   if @activity() is not :idle { fail OutOfTime {} }
 }
@@ -72,6 +81,27 @@ type Activity = handler(Kernel, Line) | task(TaskId) | idle
 
 // Decides who has the processor.
 fn Machine.activity(self) -> Activity {
+  // Nothing ordinary runs while the urgent kernel has an event or a job.
+  claim if @has_urgent_work() {
+    match result {
+      :handler(kernel, _) => kernel == :urgent
+      :task(task) => task < @scheduler.members.size and @scheduler.members[task].kernel == :urgent
+      :idle => false
+    }
+  }
+
+  // Unless the ordinary kernel is masked, its events go before its tasks, and are never left
+  // behind.
+  claim every line: Line {
+    if @owed(:ordinary, line) > 0 and not @pipeline.is_masked {
+      match result {
+        :handler(_, _) => true
+        :task(task) => task < @scheduler.members.size and @scheduler.members[task].kernel == :urgent
+        :idle => false
+      }
+    }
+  }
+
   if @pipeline.due(:urgent) is some(line) { return :handler(:urgent, line) }
   if @scheduler.next(:urgent) is some(task) { return :task(task) }
   if @pipeline.due(:ordinary) is some(line) { return :handler(:ordinary, line) }
@@ -85,6 +115,87 @@ type Outcome = paused | worked | noticed(Notice)
 
 // Does one thing, and doesn't go past `limit`, which is when the next event arrives.
 fn Machine.step(edit self, limit: Nanos) -> Outcome {
+  require @now <= limit
+  claim old @now <= @now <= limit
+  claim if result is :paused { @now == limit or (old self).activity() is :idle }
+
+  // Whatever the ordinary kernel is doing, a waiting urgent handler starts at once, unless another
+  // is running. One that's running gets all of the processor's time until it's done.
+  claim every line: Line {
+    if (old self).owed(:urgent, line) > 0
+        and (old self).running(:urgent) is none
+        and old @now < limit {
+      result is :noticed(:started(:urgent, first)) and first <= line and @now == old @now
+    }
+  }
+
+  claim if (old self).running(:urgent) is some(line) and old @now < limit {
+    line < @script.interrupts.size
+      and if (old self).urgent_end(line) <= limit {
+        result == :noticed(:handled(:urgent, line))
+          and @now == (old self).urgent_end(line)
+          and @running(:urgent) is none
+          and @handler_spent.urgent == 0
+      } else {
+        result is :paused
+          and @running(:urgent) == line
+          and @urgent_end(line) == (old self).urgent_end(line)
+      }
+  }
+
+  // No ordinary handler starts under the mask, which only a task's mask and unmask steps change.
+  claim if result is :noticed(:started(:ordinary, _)) { not old @pipeline.is_masked }
+  claim @pipeline.is_masked == match result {
+    :noticed(:masked(_)) => true
+    :noticed(:unmasked(_)) => false
+    else => old @pipeline.is_masked
+  }
+
+  // Each handler that starts ends once, before the next in its kernel starts.
+  claim every kernel: Kernel {
+    if result is :noticed(:started(starter, line)) and starter == kernel {
+      (old self).running(kernel) is none and @running(kernel) == line
+    } else if result is :noticed(:handled(ender, line)) and ender == kernel {
+      (old self).running(kernel) == line and @running(kernel) is none
+    } else {
+      @running(kernel) == (old self).running(kernel)
+    }
+  }
+
+  // Counts are exact. One falls only as its handler starts, and the ordinary kernel's rises only as
+  // the urgent kernel finishes with an event.
+  claim every line: Line {
+    @owed(:urgent, line)
+      == (old self).owed(:urgent, line) - Int(result == :noticed(:started(:urgent, line)))
+  }
+
+  claim every line: Line {
+    @owed(:ordinary, line)
+      == (old self).owed(:ordinary, line)
+        - Int(result == :noticed(:started(:ordinary, line)))
+        + Int(result == :noticed(:handled(:urgent, line)) and @has_ordinary_handler(line))
+  }
+
+  // A task changes kernel exactly when that's reported, and the report names the step that it's at,
+  // which needs the other kernel.
+  claim @scheduler.members.size == old @scheduler.members.size
+  claim every task, member in @scheduler.members {
+    (member.kernel != (old self).scheduler.members[task].kernel)
+      == (result is :noticed(:crossed(moved, _, _)) and moved == task)
+  }
+
+  claim if result is :noticed(:crossed(task, to, step)) {
+    @is_at(task, step) and @needs(task) == to and @scheduler.members[task].kernel == to
+  }
+
+  // A task only gets through any of a step in the kernel that the step needs.
+  claim @positions.size == old @positions.size
+  claim every task, position in @positions {
+    if position != (old self).positions[task] and (old self).needs(task) is some(kernel) {
+      task < @scheduler.members.size and (old self).scheduler.members[task].kernel == kernel
+    }
+  }
+
   match @activity() {
     :handler(kernel, line) => @step_handler(kernel, line, limit)
     :task(task) => @step_task(task, limit)
@@ -158,4 +269,40 @@ fn work(time: Nanos, edit spent: Nanos, edit now: Nanos, limit: Nanos) -> Bool {
   if spent < time { return false }
   spent = 0
   true
+}
+
+// These are terms for the claims above.
+
+spec fn Machine.owed(self, kernel: Kernel, line: Line) -> Int { @pipeline.owed(kernel, line) }
+
+spec fn Machine.running(self, kernel: Kernel) -> Line? { @pipeline.stages.of(kernel).running }
+
+spec fn Machine.has_urgent_work(self) -> Bool {
+  @running(:urgent) is not none
+    or (any line: Line { @owed(:urgent, line) > 0 })
+    or any member in @scheduler.members { member.kernel == :urgent and member.jobs > 0 }
+}
+
+spec fn Machine.has_ordinary_handler(self, line: Line) -> Bool {
+  @script.interrupts.get(line)?.handler_time.ordinary is not none
+}
+
+// When the running urgent handler will end, if nothing takes the processor from it.
+spec fn Machine.urgent_end(self, line: Line) -> Int {
+  @now + (@script.interrupts.get(line)?.handler_time.urgent else 0) - @handler_spent.urgent
+}
+
+spec fn Machine.is_at(self, task: TaskId, step: Size) -> Bool {
+  task < @scheduler.members.size and @positions.get(task)?.step == step
+}
+
+// The kernel that a task has to be in for the step that it's at.
+spec fn Machine.needs(self, task: TaskId) -> Kernel? {
+  declared = try @script.tasks.get(task)
+  match (try declared.steps.get((try @positions.get(task)).step)).action {
+    :compute(_) => none
+    :service(kernel, _) => kernel
+    :mask | :unmask => Kernel.ordinary
+    :end => declared.home
+  }
 }

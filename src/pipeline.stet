@@ -22,7 +22,14 @@ pub spec fn Pipeline.owed(self, kernel: Kernel, line: Line) -> Int {
 }
 
 // Gives an event from the hardware to the urgent kernel.
-pub fn Pipeline.raise(edit self, line: Line) { @stages.urgent.waiting.post(line) }
+pub fn Pipeline.raise(edit self, line: Line) {
+  claim every kernel: Kernel, other: Line {
+    @owed(kernel, other)
+      == (old self).owed(kernel, other) + Int(kernel == :urgent and other == line)
+  }
+
+  @stages.urgent.waiting.post(line)
+}
 
 // Sets or clears the ordinary kernel's flag, and does nothing else.
 pub fn Pipeline.set_masked(edit self, is_masked: Bool) {
