@@ -1,4 +1,6 @@
+import ./model
 import ./parser
+import ./yards { Yard, random_yard }
 
 // Runs a script on events, and returns every notice with its time.
 fn timeline(script: Str, events: [(Nanos, Line)]) -> List<(Nanos, Notice)> {
@@ -85,4 +87,59 @@ test "work that would run past the largest time fails" {
   expect times_of(:handled(:urgent, 0), timeline(script, [(Int.max_value() - 10, 0)]))
     == [Int.max_value()]
   expect timeline(script, [(Int.max_value() - 9, 0)]) fails OutOfTime {}
+}
+
+fn Yard.timeline(self) -> List<(Nanos, Notice)> {
+  timeline(@script(), @events.map(((time, line)) => (Nanos(time), Line(line))))
+}
+
+// Words a notice as the model does.
+fn describe(script: Script, notice: Notice) -> Text {
+  match notice {
+    :arrived(line) => "i{line} arrived"
+    :started(kernel, line) => "i{line} started {kernel.name}"
+    :handled(kernel, line) => "i{line} handled {kernel.name}"
+    :masked(task) => "{script.tasks[task].name} masked"
+    :unmasked(task) => "{script.tasks[task].name} unmasked"
+    :crossed(task, to, step) =>
+      "{script.tasks[task].name} crossed to {to.name} for {script.tasks[task].steps[step].call}"
+    :finished(task) => "{script.tasks[task].name} finished"
+  }
+}
+
+test "the machine does just what the plain model does" (seed: u32) {
+  yard = random_yard(seed)
+  script = parser.parse(yard.script())
+  expect yard.timeline().map(((time, notice)) => "{time}: {describe(script, notice)}")
+    == model.run(yard).log
+}
+
+fn Yard.urgent_handlers(self) -> List<(Nanos, Notice)> {
+  @timeline().filter(((_, notice)) => notice is :started(:urgent, _) | :handled(:urgent, _))
+}
+
+test "urgent handlers run at the same times as on a computer with no tasks" (seed: u32) {
+  yard = random_yard(seed)
+  bare = Yard { ..yard, tasks: [], handlers: yard.handlers.map(times => [times[0] else 0, none]) }
+  expect yard.urgent_handlers() == bare.urgent_handlers()
+}
+
+test "if no task strays, urgent jobs end at the same times without ordinary tasks" (seed: u32) {
+  yard = random_yard(seed)
+  var urgent = yard.tasks.filter(task => task.home == 0)
+  for edit task in urgent {
+    task.ops.retain(op => op is :compute(_) | :call(0, _) | :end)
+  }
+
+  ordinary = yard.tasks.filter(task => task.home == 1)
+  expect Yard { ..yard, tasks: urgent + ordinary }.urgent_job_ends()
+    == Yard { ..yard, tasks: urgent }.urgent_job_ends()
+}
+
+fn Yard.urgent_job_ends(self) -> List<(Nanos, Text)> {
+  tasks = parser.parse(@script()).tasks
+  @timeline().filter_map(((time, notice)) => {
+    :finished(id) = notice else return none
+    if tasks[id].home == :urgent { (time, tasks[id].name) } else { none }
+  })
 }

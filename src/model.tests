@@ -1,0 +1,138 @@
+// A slow, plain version of the computer, which shares no code with the real one. It goes one
+// nanosecond at a time, and keeps every event in a list with the time at which it arrived.
+import ./yards { Op, Yard, kernel_names }
+
+data Event { line: Int, arrival: Int }
+data Handler { event: Event, left: Int }
+data TaskState { kernel: Int, jobs: List<Event> = [], step: Int = 0, spent: Int = 0 }
+
+pub data Model {
+  yard: Yard,
+  tasks: List<TaskState>,
+  now: Int = 0,
+  queues: List<List<Event>> = [[], []],
+  handlers: List<Handler?> = [none, none],
+  masker: Int? = none,
+  log: List<Text> = [],
+}
+
+type Turn = start(kernel: Int) | handler(kernel: Int) | task(Int) | nobody
+
+pub fn run(yard: Yard) -> Model {
+  var model = Model { yard, tasks: yard.tasks.map(task => TaskState { kernel: task.home }) }
+  loop {
+    // What takes no time goes before this moment's events, but handlers start after them.
+    while model.turn() is :task(task) and model.try_instant_step(task) {}
+    for (time, line) in yard.events {
+      if time == model.now {
+        model.queues[0].push(Event { line, arrival: time })
+        model.say("i{line} arrived")
+      }
+    }
+
+    while model.try_instant_turn() {}
+    if model.turn() is :nobody and yard.events.all(((time, _)) => time <= model.now) {
+      return model
+    }
+
+    model.tick()
+  }
+}
+
+fn Model.say(edit self, what: Str) { @log.push("{@now}: {what}") }
+
+fn Model.turn(self) -> Turn {
+  for kernel in 0..2 {
+    if kernel == 1 and @masker is some(task) { return :task(task) }
+    if @handlers[kernel] is not none { return :handler(kernel) }
+    if not @queues[kernel].is_empty() { return :start(kernel) }
+    var best: Int? = none
+    for id, state in @tasks {
+      if state.kernel != kernel or state.jobs.is_empty() { continue }
+      if best is some(other) and @yard.tasks[other].priority >= @yard.tasks[id].priority {
+        continue
+      }
+
+      best = id
+    }
+
+    if best is some(task) { return :task(task) }
+  }
+
+  :nobody
+}
+
+fn Model.try_instant_turn(edit self) -> Bool {
+  match @turn() {
+    :start(kernel) => {
+      first = @queues[kernel].find_min_by(event => (event.line, event.arrival)) else panic("empty")
+      event = @queues[kernel].remove(first)
+      @handlers[kernel] = Handler { event, left: @yard.handlers[event.line][kernel] else 0 }
+      @say("i{event.line} started {kernel_names[kernel]}")
+      @finish_handler_if_done(kernel)
+      true
+    }
+    :task(task) => @try_instant_step(task)
+    :handler(_) | :nobody => false
+  }
+}
+
+fn Model.finish_handler_if_done(edit self, kernel: Int) {
+  some(Handler { event, left: 0 }) = @handlers[kernel] else return
+  @handlers[kernel] = none
+  @say("i{event.line} handled {kernel_names[kernel]}")
+  for id, task in @yard.tasks {
+    if task.line == event.line and task.home == kernel { @tasks[id].jobs.push(event) }
+  }
+
+  if kernel == 0 and @yard.handlers[event.line][1] is not none { @queues[1].push(event) }
+}
+
+fn Model.try_instant_step(edit self, id: Int) -> Bool {
+  op = @yard.tasks[id].ops[@tasks[id].step]
+  needed = match op {
+    :compute(_) => @tasks[id].kernel
+    :call(kernel, _) => kernel
+    :mask | :unmask => 1
+    :end => @yard.tasks[id].home
+  }
+
+  if needed != @tasks[id].kernel {
+    @tasks[id].kernel = needed
+    @say("t{id} crossed to {kernel_names[needed]} for {op.text()}")
+    return true
+  }
+
+  match op {
+    :compute(time) | :call(_, time) => if @tasks[id].spent < time { return false }
+    :mask => {
+      @masker = id
+      @say("t{id} masked")
+    }
+    :unmask => {
+      @masker = none
+      @say("t{id} unmasked")
+    }
+    :end => {
+      _ = @tasks[id].jobs.remove(0)
+      @say("t{id} finished")
+    }
+  }
+
+  @tasks[id].step = (@tasks[id].step + 1) % @yard.tasks[id].ops.size
+  @tasks[id].spent = 0
+  true
+}
+
+fn Model.tick(edit self) {
+  turn = @turn()
+  @now += 1
+  match turn {
+    :handler(kernel) => {
+      if edit @handlers[kernel] is some(handler) { handler.left -= 1 }
+      @finish_handler_if_done(kernel)
+    }
+    :task(id) => @tasks[id].spent += 1
+    :start(_) | :nobody => {}
+  }
+}

@@ -1,0 +1,91 @@
+// Random scripts and events, for tests. They're small and busy, so that ties and backlogs are
+// common.
+import random { Rng }
+
+// Index 0 of a pair is the urgent kernel, and 1 is the ordinary one.
+pub const kernel_names: List<Text> = ["urgent", "ordinary"]
+
+pub type Op = compute(Int) | call(kernel: Int, time: Int) | mask | unmask | end
+
+pub data YardTask { home: Int, line: Int, priority: Int, deadline: Int, ops: List<Op> }
+
+// Interrupts are named i0, i1… and tasks t0, t1…. Each event is a time and an interrupt.
+pub data Yard { handlers: List<[Int?; 2]>, tasks: List<YardTask>, events: List<(Int, Int)> }
+
+const longest_service = 6
+
+pub fn random_yard(seed: Int) -> Yard {
+  var rng = random.new(seed)
+  handlers = List.filled_by(1 + rng.below(4), _ => random_handlers(edit rng))
+  tasks = List.filled_by(rng.below(6), _ => random_task(handlers, edit rng))
+  longest_gap = 1 + rng.below(30)
+  var events = List<(Int, Int)>(), time = 0
+  for _ in 0..rng.below(30) {
+    time += rng.below(longest_gap + 1)
+    events.push((time, rng.below(handlers.size)))
+  }
+
+  Yard { handlers, tasks, events }
+}
+
+fn random_handlers(edit rng: Rng) -> [Int?; 2] {
+  var times: [Int?; 2] = [rng.below(4), rng.below(4)]
+  if rng.chance(0.6) { times[rng.below(2)] = none }
+  times
+}
+
+fn random_task(handlers: [[Int?; 2]], edit rng: Rng) -> YardTask {
+  line = rng.below(handlers.size)
+  var home = rng.below(2)
+  if handlers[line][home] is none { home = 1 - home }
+  var ops = List<Op>(), is_masked = false
+  for _ in 0..rng.below(7) {
+    match rng.below(4) {
+      0 => {
+        ops.push(if is_masked { :unmask } else { :mask })
+        is_masked = not is_masked
+      }
+      1 if home == 0 and not is_masked => ops.push(:call(0, rng.below(longest_service + 1)))
+      2 => ops.push(:call(1, rng.below(longest_service + 1)))
+      else => ops.push(:compute(rng.below(12)))
+    }
+  }
+
+  if is_masked { ops.push(:unmask) }
+  ops.push(:end)
+  YardTask { home, line, priority: rng.below(3), deadline: rng.below(40), ops }
+}
+
+pub fn Op.text(self) -> Text {
+  match self {
+    :compute(time) => "compute {time}ns"
+    :call(kernel, time) => "call {kernel_names[kernel]}{time}"
+    :mask => "mask"
+    :unmask => "unmask"
+    :end => "end"
+  }
+}
+
+pub fn Yard.script(self) -> Text {
+  var text = ""
+  for line, times in @handlers {
+    text += "interrupt i{line}"
+    for kernel, name in kernel_names {
+      if times[kernel] is some(time) { text += " {name} {time}ns" }
+    }
+
+    text += "\n"
+  }
+
+  for name in kernel_names {
+    for time in 0..=longest_service { text += "service {name}{time} {name} {time}ns\n" }
+  }
+
+  for id, task in @tasks {
+    text += "task t{id} {kernel_names[task.home]} on i{task.line} priority {task.priority}"
+    text += " deadline {task.deadline}ns\n"
+    for op in task.ops { text += "{op.text()}\n" }
+  }
+
+  text
+}
