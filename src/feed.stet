@@ -1,0 +1,74 @@
+// Merges the lines of an events file with the script's timers, in order of time.
+import ./backlog { Line }
+import ./nanos { Nanos }
+import ./parser { InvalidLine }
+import ./script { Script }
+
+// The next time that a timer fires.
+data Tick { time: Nanos, line: Line, period: Nanos }
+
+fn is_earlier(a: Tick, b: Tick) -> Bool {
+  a.time < b.time or (a.time == b.time and a.line < b.line)
+}
+
+pub type Feed {
+  lines: Map<List<u8>, Line>,
+  ticks: Heap<Tick>,
+  until: Nanos?,
+  latest: Nanos = 0,
+  line_number: Int = 0,
+}
+
+// This stops the reading of events, when one is later than `until`.
+pub data PastTheEnd {}
+
+// The last moment at which anything arrives is `until`, or without that, the last event's time.
+pub fn Feed.new(script: Script, until: Nanos?) -> Feed {
+  var lines = Map<List<u8>, Line>(), ticks = Heap<Tick>()
+  for line, interrupt in script.interrupts {
+    lines[interrupt.name.bytes] = line
+    if interrupt.timer is some(timer) {
+      ticks.push(Tick { time: timer.first, line, period: timer.period }, is_earlier)
+    }
+  }
+
+  Feed { lines, ticks, until }
+}
+
+// Reads a line such as "1.5ms wheel", and delivers its event after the ticks that are due by then.
+pub fn Feed.read_line<E>(edit self, text: [u8], deliver: fn(Nanos, Line) fails E) {
+  @line_number += 1
+  var words = text.cut('#').0.words()
+  time_word = words.next() else return
+  (some(name), none) = (words.next(), words.next()) else fail @invalid("expected TIME INTERRUPT")
+  time = nanos.parse(time_word)
+    else fail @invalid("{time_word.utf8_lossy()} isn't a time such as 40us or 1.5ms")
+  line = @lines.get(name) else fail @invalid("the script has no interrupt {name.utf8_lossy()}")
+  if time < @latest {
+    fail @invalid("{nanos.text(time)} is before the previous event, at {nanos.text(@latest)}")
+  }
+
+  if @until is some(end) and time > end { fail PastTheEnd {} }
+  @latest = time
+  @fire_timers(time, deliver)
+  deliver(time, line)
+}
+
+// Delivers the ticks that are left.
+pub fn Feed.finish<E>(edit self, deliver: fn(Nanos, Line) fails E) {
+  @fire_timers(@until else @latest, deliver)
+}
+
+fn Feed.fire_timers<E>(edit self, through: Nanos, deliver: fn(Nanos, Line) fails E) {
+  while @ticks.peek() is some(tick) and tick.time <= through {
+    deliver(tick.time, tick.line)
+    match tick.time.checked_add(tick.period) {
+      some(time) => @ticks.replace_first(Tick { ..tick, time }, is_earlier)
+      none => @ticks.pop(is_earlier)  // No input lasts long enough for it to fire again.
+    }
+  }
+}
+
+fn Feed.invalid(self, take message: Text) -> InvalidLine {
+  InvalidLine { number: @line_number, message }
+}

@@ -1,0 +1,45 @@
+const plain = "interrupt wheel urgent 1us\n"
+
+const timed =
+  plain + "interrupt a urgent 0ns every 10ns\ninterrupt b urgent 0ns every 15ns from 5ns"
+
+fn arrivals(script: Str, events: Str, until: Nanos? = none) -> List<(Nanos, Line)> {
+  var feed = Feed(parser.parse(script), until), all = List<(Nanos, Line)>()
+  for text in events.lines() {
+    feed.read_line(text, (time, line) => all.push((time, line))) catch PastTheEnd(_) { break }
+  }
+
+  feed.finish((time, line) => all.push((time, line)))
+  all
+}
+
+test "comments, blank lines and repeated events" {
+  expect arrivals(plain, "# cars\n\n1us wheel\n \t1000ns\twheel # again") == [(1000, 0), (1000, 0)]
+}
+
+test "timers fire up to and including the last event's time" {
+  expect arrivals(timed, "7ns wheel\n20ns wheel")
+    == [(0, 1), (5, 2), (7, 0), (10, 1), (20, 1), (20, 2), (20, 0)]
+  expect arrivals(timed, "") == [(0, 1)]
+}
+
+test "an end time extends the timers, or cuts the events short" {
+  expect arrivals(timed, "7ns wheel", until: 19) == [(0, 1), (5, 2), (7, 0), (10, 1)]
+  expect arrivals(timed, "7ns wheel\n8ns wheel\nunread", until: 7) == [(0, 1), (5, 2), (7, 0)]
+}
+
+test "a timer stops before the largest time" {
+  expect arrivals("interrupt a urgent 0ns every 5000000000s", "", until: Int.max_value())
+    == [(0, 0), (5_000_000_000_000_000_000, 0)]
+}
+
+fn expect_refused(line: Str, message: Str) {
+  expect arrivals(plain, "2ms wheel\n\n{line}") fails InvalidLine { number: 3, message }
+}
+
+test "mistakes in events" {
+  expect_refused(each("3ms", "3ms wheel wheel"), "expected TIME INTERRUPT")
+  expect_refused("3 wheel", "3 isn't a time such as 40us or 1.5ms")
+  expect_refused("3ms axle", "the script has no interrupt axle")
+  expect_refused("1ms wheel", "1ms is before the previous event, at 2ms")
+}
