@@ -6,9 +6,13 @@ data Event { line: Int, arrival: Int }
 data Handler { event: Event, left: Int }
 data TaskState { kernel: Int, jobs: List<Event> = [], step: Int = 0, spent: Int = 0 }
 
+pub data HandlerRecord { waits: List<Int> = [], deferred: Int = 0, most_waiting: Int = 0 }
+
 pub data Model {
   yard: Yard,
   tasks: List<TaskState>,
+  handler_records: List<List<HandlerRecord>>,
+  responses: List<List<Int>>,
   now: Int = 0,
   queues: List<List<Event>> = [[], []],
   handlers: List<Handler?> = [none, none],
@@ -19,13 +23,19 @@ pub data Model {
 type Turn = start(kernel: Int) | handler(kernel: Int) | task(Int) | nobody
 
 pub fn run(yard: Yard) -> Model {
-  var model = Model { yard, tasks: yard.tasks.map(task => TaskState { kernel: task.home }) }
+  var model = Model {
+    yard,
+    tasks: yard.tasks.map(task => TaskState { kernel: task.home }),
+    handler_records: yard.handlers.map(_ => List.filled(2, HandlerRecord {})),
+    responses: yard.tasks.map(_ => List<Int>()),
+  }
+
   loop {
     // What takes no time goes before this moment's events, but handlers start after them.
     while model.turn() is :task(task) and model.try_instant_step(task) {}
     for (time, line) in yard.events {
       if time == model.now {
-        model.queues[0].push(Event { line, arrival: time })
+        model.enqueue(0, Event { line, arrival: time })
         model.say("i{line} arrived")
       }
     }
@@ -40,6 +50,14 @@ pub fn run(yard: Yard) -> Model {
 }
 
 fn Model.say(edit self, what: Str) { @log.push("{@now}: {what}") }
+
+fn Model.enqueue(edit self, kernel: Int, event: Event) {
+  @queues[kernel].push(event)
+  edit record = @handler_records[event.line][kernel]
+  if kernel == 1 and @masker is not none { record.deferred += 1 }
+  waiting = @queues[kernel].count(other => other.line == event.line)
+  record.most_waiting = max(record.most_waiting, waiting)
+}
 
 fn Model.turn(self) -> Turn {
   for kernel in 0..2 {
@@ -68,6 +86,7 @@ fn Model.try_instant_turn(edit self) -> Bool {
       first = @queues[kernel].find_min_by(event => (event.line, event.arrival)) else panic("empty")
       event = @queues[kernel].remove(first)
       @handlers[kernel] = Handler { event, left: @yard.handlers[event.line][kernel] else 0 }
+      @handler_records[event.line][kernel].waits.push(@now - event.arrival)
       @say("i{event.line} started {kernel_names[kernel]}")
       @finish_handler_if_done(kernel)
       true
@@ -85,7 +104,7 @@ fn Model.finish_handler_if_done(edit self, kernel: Int) {
     if task.line == event.line and task.home == kernel { @tasks[id].jobs.push(event) }
   }
 
-  if kernel == 0 and @yard.handlers[event.line][1] is not none { @queues[1].push(event) }
+  if kernel == 0 and @yard.handlers[event.line][1] is not none { @enqueue(1, event) }
 }
 
 fn Model.try_instant_step(edit self, id: Int) -> Bool {
@@ -114,7 +133,8 @@ fn Model.try_instant_step(edit self, id: Int) -> Bool {
       @say("t{id} unmasked")
     }
     :end => {
-      _ = @tasks[id].jobs.remove(0)
+      event = @tasks[id].jobs.remove(0)
+      @responses[id].push(@now - event.arrival)
       @say("t{id} finished")
     }
   }

@@ -1,0 +1,114 @@
+// Times what the machine does. The kernels only count their events, so this keeps the arrival time
+// of each one that's still in the machine. Events on one line are served in the order they came.
+import ./backlog { Line }
+import ./kernel { Kernel, PerKernel }
+import ./machine { Machine, Notice }
+import ./nanos { Nanos }
+import ./script { Script, Task, TaskId }
+
+// A summary of some lengths of time.
+pub type Times {
+  pub readonly count: Size = 0,
+  pub readonly best: Nanos = Int.max_value(),
+  pub readonly worst: Nanos = 0,
+  total: i128 = 0,
+}
+
+fn Times.add(edit self, time: Nanos) {
+  @count += 1
+  @best = min(@best, time)
+  @worst = max(@worst, time)
+  @total += time
+}
+
+// This is rounded down to a whole nanosecond.
+pub fn Times.mean(self) -> Nanos {
+  require @count > 0
+
+  Nanos(@total / @count)
+}
+
+// What one kernel did with one interrupt.
+pub data HandlerTally {
+  received: Size = 0,
+  deferred: Size = 0,  // received under the mask
+  most_waiting: Size = 0,
+  waits: Times = Times {},  // from an event's arrival until its handler starts
+  waiting: Deque<Nanos> = Deque(),
+}
+
+pub data TaskTally {
+  responses: Times = Times {},  // from an event's arrival until its job ends
+  missed: Size = 0,
+  strays: Size = 0,
+  jobs: Deque<Nanos> = Deque(),
+}
+
+pub type Tally {
+  pub readonly handlers: List<PerKernel<HandlerTally>>,
+  pub readonly tasks: List<TaskTally>,
+  being_handled: PerKernel<Nanos> = PerKernel { urgent: 0, ordinary: 0 },
+}
+
+pub fn Tally.new(script: Script) -> Tally {
+  handler = PerKernel { urgent: HandlerTally {}, ordinary: HandlerTally {} }
+  Tally {
+    handlers: List.filled(script.interrupts.size, handler),
+    tasks: List.filled(script.tasks.size, TaskTally {}),
+  }
+}
+
+// Takes note of what has just happened. For a handler that starts or a job that ends, it returns
+// the time since the event arrived, and for anything else, 0.
+pub fn Tally.record(edit self, machine: Machine, notice: Notice) -> Nanos {
+  match notice {
+    :arrived(line) => @handlers[line].urgent.receive(machine.now, is_deferred: false)
+    :started(kernel, line) => return @start_handler(kernel, line, machine.now)
+    :handled(kernel, line) => @finish_handler(kernel, line, machine)
+    :crossed(task, :ordinary, _) => @tasks[task].strays += 1
+    :finished(task) => return @finish_job(task, machine)
+    :crossed(_, :urgent, _) | :masked(_) | :unmasked(_) => {}
+  }
+
+  0
+}
+
+fn HandlerTally.receive(edit self, arrival: Nanos, is_deferred: Bool) {
+  @waiting.push_back(arrival)
+  @received += 1
+  @deferred += Int(is_deferred)
+  @most_waiting = max(@most_waiting, @waiting.size)
+}
+
+fn Tally.start_handler(edit self, kernel: Kernel, line: Line, now: Nanos) -> Nanos {
+  edit handler = @handlers[line].of(kernel)
+  arrival = handler.waiting.pop_front() else panic("a handler only starts for an event")
+  @being_handled.of(kernel) = arrival
+  handler.waits.add(now - arrival)
+  now - arrival
+}
+
+fn Tally.finish_handler(edit self, kernel: Kernel, line: Line, machine: Machine) {
+  arrival = @being_handled.of(kernel)
+  interrupt = machine.script.interrupts[line]
+  for task in interrupt.wakes.of(kernel) { @tasks[task].jobs.push_back(arrival) }
+  if kernel == :urgent and interrupt.handler_time.ordinary is not none {
+    @handlers[line].ordinary.receive(arrival, is_deferred: machine.pipeline.is_masked)
+  }
+}
+
+fn Tally.finish_job(edit self, id: TaskId, machine: Machine) -> Nanos {
+  edit task = @tasks[id]
+  arrival = task.jobs.pop_front() else panic("a job only runs for an event")
+  response = machine.now - arrival
+  task.responses.add(response)
+  task.missed += Int(is_late(machine.script.tasks[id], response))
+  response
+}
+
+// A job that ends just at its deadline is on time.
+pub fn is_late(task: Task, response: Nanos) -> Bool {
+  task.deadline is some(deadline) and response > deadline
+}
+
+pub fn Tally.missed(self) -> Int { @tasks.sum(task => task.missed) }
