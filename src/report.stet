@@ -1,0 +1,82 @@
+// The words and tables that the command prints.
+import unicode { Align }
+import ./kernel { Kernel }
+import ./machine { Machine, Notice }
+import ./nanos { Nanos }
+import ./script { Script }
+import ./tally { Tally, Times }
+
+// Returns a line for a crossing or a missed deadline. `elapsed` is what the tally gave for the
+// notice.
+pub fn incident(machine: Machine, notice: Notice, elapsed: Nanos) -> Text? {
+  claim if notice is :crossed(_, _, _) { result is not none }
+
+  match notice {
+    :crossed(id, to, at) => {
+      task = machine.script.tasks[id]
+      step = task.steps[at]
+      move = if to == task.home { "returned to" } else { "strayed into" }
+      "{task.name} {move} the {to.name} kernel: {step.call} (line {step.line_number})"
+    }
+    :finished(id) if tally.is_late(machine.script.tasks[id], elapsed) => {
+      task = machine.script.tasks[id]
+      "{task.name} missed its deadline of {nanos.text(try task.deadline)}: it took {nanos.text(elapsed)}"
+    }
+    else => none
+  }
+}
+
+pub fn summary(script: Script, totals: Tally) -> Text {
+  missed = totals.missed().with_noun("missed deadline", "missed deadlines")
+  strays = totals.tasks.sum(task => task.strays).with_noun("stray call", "stray calls")
+  "{handler_table(script, totals)}{task_table(script, totals)}{missed}, {strays}"
+}
+
+fn handler_table(script: Script, totals: Tally) -> Text {
+  var rows = List<List<Text>>()
+  for line, interrupt in script.interrupts {
+    for kernel in Kernel.all {
+      if interrupt.handler_time.of(kernel) is none { continue }
+      handler = totals.handlers[line].of(kernel)
+      counts = [handler.received, handler.waits.count, handler.deferred, handler.most_waiting]
+      rows.push(row(interrupt.name, kernel, counts, handler.waits))
+    }
+  }
+
+  headings: List<Text> = [
+    "Interrupt", "Kernel", "Received", "Handled", "Deferred", "Most waiting",
+    "Best wait", "Mean wait", "Worst wait",
+  ]
+  lay_out(headings, rows)
+}
+
+fn task_table(script: Script, totals: Tally) -> Text {
+  var rows = List<List<Text>>()
+  for id, task in script.tasks {
+    total = totals.tasks[id]
+    counts = [total.responses.count, total.strays, total.missed]
+    deadline = task.deadline.map(time => nanos.text(time)) else "-"
+    rows.push(row(task.name, task.home, counts, total.responses) + [deadline])
+  }
+
+  headings: List<Text> = [
+    "Task", "Kernel", "Jobs", "Strays", "Missed",
+    "Best response", "Mean response", "Worst response", "Deadline",
+  ]
+  lay_out(headings, rows)
+}
+
+fn row(name: Str, kernel: Kernel, counts: [Size], times: Times) -> List<Text> {
+  var cells: List<Text> = [name, kernel.name]
+  for count in counts { cells.push("{count}") }
+  if times.count == 0 { return cells + ["-", "-", "-"] }
+  cells + [times.best, times.mean(), times.worst].map(time => nanos.text(time))
+}
+
+// Returns a table and a blank line, or nothing if there are no rows. Only the first two columns
+// hold words.
+fn lay_out(headings: List<Text>, rows: List<List<Text>>) -> Text {
+  if rows.is_empty() { return "" }
+  alignments = List.filled_by(headings.size, at => if at < 2 { Align.left } else { Align.right })
+  unicode.format_table([headings] + rows, alignments) + "\n"
+}
