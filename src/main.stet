@@ -18,6 +18,7 @@ data Options {
   script: cli.File,         // the interrupts, services and tasks
   events: cli.FileOrDash?,  // lines such as "1.5ms wheel", or - for standard input
   until: Time?,             // when events and timers stop, if not at the last event
+  trace: Bool,              // also print each event, handler, mask and job
 } where events is not none or until is not none, "give EVENTS, --until or both"
 
 Options is cli.Cli {
@@ -58,12 +59,16 @@ fn read_events(file: cli.FileOrDash, edit events: Feed, deliver: fn(Nanos, Line)
 }
 
 // Counts what happens, and prints the part of it that's worth a line.
-type Observer { totals: Tally, has_printed: Bool = false }
+type Observer { totals: Tally, is_tracing: Bool, has_printed: Bool = false }
 
 fn Observer.hear(edit self, state: Machine, notice: Notice) {
   elapsed = @totals.record(state, notice)
-  line = report.incident(state, notice, elapsed) else return
-  Console.print("{nanos.timestamp(state.now)}  {line}")
+  if @is_tracing and report.detail(state, notice, elapsed) is some(line) { @print(state.now, line) }
+  if report.incident(state, notice, elapsed) is some(line) { @print(state.now, line) }
+}
+
+fn Observer.print(edit self, now: Nanos, line: Str) {
+  Console.print("{nanos.timestamp(now)}  {line}")
   @has_printed = true
 }
 
@@ -71,7 +76,7 @@ fn Observer.hear(edit self, state: Machine, notice: Notice) {
 fn simulate_files(options: Options) -> Bool {
   var computer = Machine(read_script(options.script))
   var events = Feed(computer.script, options.until?.nanos)
-  var observer = Observer { totals: Tally(computer.script) }
+  var observer = Observer { totals: Tally(computer.script), is_tracing: options.trace }
   if options.events is some(file) {
     read_events(file, edit events, (time, line) => observer.deliver(edit computer, time, line))
   }

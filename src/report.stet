@@ -1,5 +1,6 @@
 // The words and tables that the command prints.
 import unicode { Align }
+import ./backlog { Line }
 import ./kernel { Kernel }
 import ./machine { Machine, Notice }
 import ./nanos { Nanos }
@@ -24,6 +25,42 @@ pub fn incident(machine: Machine, notice: Notice, elapsed: Nanos) -> Text? {
     }
     else => none
   }
+}
+
+// Returns the line that a trace adds to any incident. There's none for a crossing, or where the
+// urgent kernel only passes an event straight on.
+pub fn detail(machine: Machine, notice: Notice, elapsed: Nanos) -> Text? {
+  (interrupts, tasks) = (machine.script.interrupts[..], machine.script.tasks[..])
+  match notice {
+    :arrived(line) => "{interrupts[line].name} arrived"
+    :started(kernel, line) if interrupts[line].handler_time.of(kernel) is not none =>
+      "{interrupts[line].name}'s {kernel.name} handler started, after {nanos.text(elapsed)}"
+    :handled(:urgent, line) if is_deferred(machine, line) =>
+      "{interrupts[line].name} was deferred: {waiting(machine, line)} waiting"
+    :handled(kernel, line) if interrupts[line].handler_time.of(kernel) is not none =>
+      "{interrupts[line].name}'s {kernel.name} handler ended"
+    :started(_, _) | :handled(_, _) | :crossed(_, _, _) => none
+    :masked(task) => "{tasks[task].name} masked"
+    :unmasked(task) => "{tasks[task].name} unmasked{replay_list(machine)}"
+    :finished(task) => "{tasks[task].name} finished, after {nanos.text(elapsed)}"
+  }
+}
+
+fn is_deferred(machine: Machine, line: Line) -> Bool {
+  machine.pipeline.is_masked and machine.script.interrupts[line].handler_time.ordinary is not none
+}
+
+fn waiting(machine: Machine, line: Line) -> Int {
+  machine.pipeline.stages.ordinary.waiting.count(line)
+}
+
+fn replay_list(machine: Machine) -> Text {
+  var parts = List<Text>()
+  for line, interrupt in machine.script.interrupts {
+    if waiting(machine, line) > 0 { parts.push("{waiting(machine, line)} {interrupt.name}") }
+  }
+
+  if parts.is_empty() { "" } else { ", replaying {parts.join(", ")}" }
 }
 
 pub fn summary(script: Script, totals: Tally) -> Text {
