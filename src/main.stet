@@ -101,5 +101,6 @@ fn main() -> u8 {
     return io.report(2, "two-kernels: {system.unquoted_line(e.message)}")
   }
 
+  if Stdout.flush() is :failed(_) { return io.report(3, "two-kernels: the report is incomplete") }
   if is_on_time { 0 } else { 1 }
 }

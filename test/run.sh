@@ -12,3 +12,11 @@ diff "$examples/yard.report" report
 # It stops reading a pipe that never ends, at the first event after --until.
 yes '2s wheel' | "$PROGRAM" "$examples/yard.script" - --until 1s > report
 grep -Eq '^clock +ordinary +251 +251 ' report
+
+# A report that can't be written doesn't look like a missed deadline.
+if [ -e /dev/full ]; then
+  code=0
+  "$PROGRAM" "$examples/yard.script" "$examples/yard.events" > /dev/full 2> errors || code=$?
+  [ "$code" = 3 ]
+  grep -q 'the report is incomplete' errors
+fi
