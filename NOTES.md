@@ -13,3 +13,17 @@
 5. A task belongs to one kernel at a time, and a service runs only in its own kernel.
 6. Every crossing is reported, with the call that caused it, and none is made up.
 7. Reported times are exact, and are counted from the event's arrival.
+
+## Other rules
+- Of two tasks with the same priority, the one that's declared first is the higher, and preempts the other.
+- A task that has strayed keeps its priority, among the ordinary kernel's tasks. Its later jobs wait behind the one that strayed.
+- Masking can change when a stray task returns, and so when it preempts urgent tasks of lower priority. It never changes when an urgent handler runs.
+- Crossing, switching tasks, `mask`, `unmask` and `end` take no time, and nor does passing on an event that has no urgent handler.
+- Steps that take no time go before the events that arrive at the same instant, and handlers start after all of those events.
+- The replay after `unmask` counts toward the task's response, even if only `end` is left.
+- Masks don't nest. A script is refused if a task calls an urgent service or ends while it's masked, or if its kernel has no handler for its interrupt.
+- A job that ends just at its deadline is on time. A late job runs to its end, and is reported then.
+- Events and ticks at exactly the `--until` time arrive, and reading stops at the first later event. All the work that's left then runs to its end.
+- `Most waiting` includes an event that's served at once, so it's at least 1 if any arrived.
+- Times are whole nanoseconds, up to about 292 years. A finer or larger one is refused, as is a run that would go past the largest. Only a mean is rounded, downward.
+- A bad line of events ends the run with no summary, though earlier incidents have been printed.
