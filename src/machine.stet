@@ -119,6 +119,31 @@ fn Machine.step(edit self, limit: Nanos) -> Outcome {
   claim old @now <= @now <= limit
   claim if result is :paused { @now == limit or (old self).activity() is :idle }
 
+  // Only what was chosen gets the processor, and any notice is about that.
+  claim match (old self).activity() {
+    :handler(kernel, line) => @only_handler_ran(old self, kernel, line, result)
+    :task(task) => @only_task_ran(old self, task, result)
+    :idle => result is :paused and identical(self, old self)
+  }
+
+  // The next three don't mention the choice, so they'd catch a mistake in it too. Nothing ordinary
+  // moves while the urgent kernel has an event or a job.
+  claim if (old self).has_urgent_work() {
+    @running(:ordinary) == (old self).running(:ordinary)
+      and @handler_spent.ordinary == old @handler_spent.ordinary
+      and every task: TaskId { @stood_still_if_ordinary(old self, task) }
+  }
+
+  // No ordinary task moves until the replay's last handler has ended.
+  claim if (old self).has_events(:ordinary) and not old @pipeline.is_masked {
+    every task: TaskId { @stood_still_if_ordinary(old self, task) }
+  }
+
+  // While a task has masked, no other ordinary task moves.
+  claim if old @masked_by is some(masker) {
+    every task: TaskId { task == masker or @stood_still_if_ordinary(old self, task) }
+  }
+
   // Whatever the ordinary kernel is doing, a waiting urgent handler starts at once, unless another
   // is running. One that's running gets all of the processor's time until it's done.
   claim every line: Line {
@@ -277,10 +302,57 @@ spec fn Machine.owed(self, kernel: Kernel, line: Line) -> Int { @pipeline.owed(k
 
 spec fn Machine.running(self, kernel: Kernel) -> Line? { @pipeline.stages.of(kernel).running }
 
+spec fn Machine.has_events(self, kernel: Kernel) -> Bool {
+  @running(kernel) is not none or any line: Line { @owed(kernel, line) > 0 }
+}
+
 spec fn Machine.has_urgent_work(self) -> Bool {
-  @running(:urgent) is not none
-    or (any line: Line { @owed(:urgent, line) > 0 })
+  @has_events(:urgent)
     or any member in @scheduler.members { member.kernel == :urgent and member.jobs > 0 }
+}
+
+spec fn Machine.jobs(self, task: TaskId) -> Int { @scheduler.members.get(task)?.jobs else 0 }
+
+spec fn Machine.kernel_of(self, task: TaskId) -> Kernel? { @scheduler.members.get(task)?.kernel }
+
+// Since `before`, a task has had no time, taken no step, not crossed and finished no job.
+spec fn Machine.stood_still(self, before: Machine, task: TaskId) -> Bool {
+  @positions.get(task) == before.positions.get(task)
+    and @kernel_of(task) == before.kernel_of(task)
+    and @jobs(task) >= before.jobs(task)
+}
+
+spec fn Machine.stood_still_if_ordinary(self, before: Machine, task: TaskId) -> Bool {
+  if before.kernel_of(task) == :ordinary { @stood_still(before, task) }
+}
+
+spec fn Machine.only_handler_ran(
+  self,
+  before: Machine,
+  kernel: Kernel,
+  line: Line,
+  outcome: Outcome,
+) -> Bool {
+  other: Kernel = if kernel == :urgent { :ordinary } else { :urgent }
+  is_its_outcome = outcome == :paused
+    or outcome == :noticed(:started(kernel, line))
+    or outcome == :noticed(:handled(kernel, line))
+  is_its_outcome
+    and @handler_spent.of(other) == before.handler_spent.of(other)
+    and every task: TaskId { @stood_still(before, task) }
+}
+
+spec fn Machine.only_task_ran(self, before: Machine, task: TaskId, outcome: Outcome) -> Bool {
+  is_its_outcome = match outcome {
+    :paused | :worked => true
+    :noticed(:masked(id) | :unmasked(id) | :crossed(id, _, _) | :finished(id)) => id == task
+    :noticed(:arrived(_) | :started(_, _) | :handled(_, _)) => false
+  }
+
+  is_its_outcome
+    and identical(@pipeline.stages, before.pipeline.stages)
+    and @handler_spent == before.handler_spent
+    and every other: TaskId { other == task or @stood_still(before, other) }
 }
 
 spec fn Machine.has_ordinary_handler(self, line: Line) -> Bool {
