@@ -102,6 +102,18 @@ fn Machine.activity(self) -> Activity {
     }
   }
 
+  // Within a kernel, handlers go before tasks, and the lowest line or the first task goes first.
+  // Only the mask changes that.
+  claim if result is :handler(kernel, line) and @running(kernel) is none {
+    every lower in 0..line { @owed(kernel, lower) == 0 }
+  }
+
+  claim if result is :task(task) and task != @masked_by {
+    @jobs(task) > 0 and not @has_events(:urgent) and every earlier in 0..task {
+      @jobs(earlier) == 0 or @kernel_of(earlier) != @kernel_of(task)
+    }
+  }
+
   if @pipeline.due(:urgent) is some(line) { return :handler(:urgent, line) }
   if @scheduler.next(:urgent) is some(task) { return :task(task) }
   if @pipeline.due(:ordinary) is some(line) { return :handler(:ordinary, line) }
@@ -124,6 +136,14 @@ fn Machine.step(edit self, limit: Nanos) -> Outcome {
     :handler(kernel, line) => @only_handler_ran(old self, kernel, line, result)
     :task(task) => @only_task_ran(old self, task, result)
     :idle => result is :paused and identical(self, old self)
+  }
+
+  // All of the time that passes goes to what was chosen, which is done when it has had just what
+  // the script says. A task takes its steps in order, and its job ends only at `end`.
+  claim match (old self).activity() {
+    :handler(kernel, line) => @handler_got_the_time(old self, kernel, line, result)
+    :task(task) => @task_followed_its_script(old self, task, result)
+    :idle => true
   }
 
   // The next three don't mention the choice, so they'd catch a mistake in it too. Nothing ordinary
@@ -368,13 +388,55 @@ spec fn Machine.is_at(self, task: TaskId, step: Size) -> Bool {
   task < @scheduler.members.size and @positions.get(task)?.step == step
 }
 
+// What the step that a task is at does.
+spec fn Machine.action(self, task: TaskId) -> Action? {
+  (try @script.tasks.get(task)).steps.get((try @positions.get(task)).step)?.action
+}
+
 // The kernel that a task has to be in for the step that it's at.
 spec fn Machine.needs(self, task: TaskId) -> Kernel? {
   declared = try @script.tasks.get(task)
-  match (try declared.steps.get((try @positions.get(task)).step)).action {
+  match try @action(task) {
     :compute(_) => none
     :service(kernel, _) => kernel
     :mask | :unmask => Kernel.ordinary
     :end => declared.home
+  }
+}
+
+spec fn Machine.handler_got_the_time(
+  self,
+  before: Machine,
+  kernel: Kernel,
+  line: Line,
+  outcome: Outcome,
+) -> Bool {
+  spent = before.handler_spent.of(kernel) + (@now - before.now)
+  if outcome is :noticed(:handled(_, _)) {
+    spent == (@script.interrupts.get(line)?.handler_time.of(kernel) else 0)
+  } else {
+    spent == @handler_spent.of(kernel)
+  }
+}
+
+spec fn Machine.task_followed_its_script(
+  self,
+  before: Machine,
+  task: TaskId,
+  outcome: Outcome,
+) -> Bool {
+  (some(from), some(to)) = (before.positions.get(task), @positions.get(task)) else return false
+  action = before.action(task) else return false
+  elapsed = @now - before.now
+  match (action, outcome) {
+    (_, :noticed(:crossed(_, _, _))) => to == from and elapsed == 0
+    (:compute(time) | :service(_, time), :paused) =>
+      to.step == from.step and to.spent == from.spent + elapsed and to.spent < time
+    (:compute(time) | :service(_, time), :worked) =>
+      to.step == from.step + 1 and to.spent == 0 and from.spent + elapsed == time
+    (:mask, :noticed(:masked(_))) | (:unmask, :noticed(:unmasked(_))) =>
+      to.step == from.step + 1 and to.spent == from.spent and elapsed == 0
+    (:end, :noticed(:finished(_))) => to.step == 0 and to.spent == from.spent and elapsed == 0
+    else => false
   }
 }
