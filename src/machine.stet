@@ -31,6 +31,7 @@ pub type Machine {
   handler_spent: PerKernel<Nanos> = PerKernel { urgent: 0, ordinary: 0 },
   masked_by: TaskId? = none,
 }
+  claim @scheduler.members.size == @script.tasks.size
   claim @pipeline.is_masked == (@masked_by is not none)
   claim every kernel: Kernel {
     if @pipeline.stages.of(kernel).running is none { @handler_spent.of(kernel) == 0 }
@@ -129,6 +130,7 @@ type Outcome = paused | worked | noticed(Notice)
 fn Machine.step(edit self, limit: Nanos) -> Outcome {
   require @now <= limit
   claim old @now <= @now <= limit
+  claim identical(@script, old @script)
   claim if result is :paused { @now == limit or (old self).activity() is :idle }
 
   // Only what was chosen gets the processor, and any notice is about that.
@@ -221,6 +223,15 @@ fn Machine.step(edit self, limit: Nanos) -> Outcome {
         + Int(result == :noticed(:handled(:urgent, line)) and @has_ordinary_handler(line))
   }
 
+  // A handler that ends gives each task that's declared on it exactly one job. A task gets no
+  // other, and loses one only by finishing it.
+  claim every id, task in @script.tasks {
+    @jobs(id)
+      == (old self).jobs(id)
+        + Int(result == :noticed(:handled(task.home, task.line)))
+        - Int(result == :noticed(:finished(id)))
+  }
+
   // A task changes kernel exactly when that's reported, and the report names the step that it's at,
   // which needs the other kernel.
   claim @scheduler.members.size == old @scheduler.members.size
@@ -262,7 +273,7 @@ fn Machine.step_handler(edit self, kernel: Kernel, line: Line, limit: Nanos) -> 
   if not work(time, edit @handler_spent.of(kernel), edit @now, limit) { return :paused }
 
   @pipeline.finish(kernel)
-  for task in interrupt.wakes.of(kernel) { @scheduler.add_job(task) }
+  @scheduler.add_jobs(interrupt.wakes.of(kernel))
   if kernel == :urgent and interrupt.handler_time.ordinary is not none { @pipeline.pass_on(line) }
   :noticed(:handled(kernel, line))
 }

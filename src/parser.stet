@@ -2,7 +2,7 @@
 import ./backlog { Line }
 import ./kernel { Kernel, PerKernel }
 import ./nanos { Nanos }
-import ./script { Action, Interrupt, Script, Step, Task, TaskId, Timer }
+import ./script { Action, Interrupt, Script, Step, Task, Timer }
 
 pub data InvalidLine { number: Int, message: Text }
 
@@ -34,14 +34,7 @@ pub fn parse(text: Str) -> Script fails InvalidLine {
     fail InvalidLine { number: open.line_number, message: "task {open.task.name} has no end" }
   }
 
-  link(parser.interrupts, parser.tasks.values())
-}
-
-// Puts the tasks in the order in which they run, and tells each interrupt which ones it wakes.
-fn link(take interrupts: List<Interrupt>, take tasks: List<Task>) -> Script {
-  tasks.sort_by(task => -task.priority)
-  for id, task in tasks { interrupts[task.line].wakes.of(task.home).push(TaskId(id)) }
-  Script { interrupts, tasks }
+  Script(parser.interrupts, parser.tasks.values())
 }
 
 fn Parser.read_line(edit self, words: [Str], line_number: Int) {

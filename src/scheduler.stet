@@ -41,6 +41,17 @@ pub fn Scheduler.add_job(edit self, task: TaskId) {
   @ready.of(member.kernel).add(task)
 }
 
+// Gives a job to each of the tasks.
+pub fn Scheduler.add_jobs(edit self, tasks: [TaskId]) {
+  claim @members.size == old @members.size
+  claim every id, member in @members {
+    member.kernel == (old @members)[id].kernel
+      and member.jobs == (old @members)[id].jobs + tasks.count_of(id)
+  }
+
+  for task in tasks { @add_job(task) }
+}
+
 pub fn Scheduler.finish_job(edit self, task: TaskId) {
   edit member = @members[task]
   member.jobs -= 1

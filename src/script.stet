@@ -7,7 +7,34 @@ import ./nanos { Nanos }
 pub type TaskId = Size
 
 // An interrupt's position in `interrupts` is its line.
-pub data Script { interrupts: List<Interrupt>, tasks: List<Task> }
+pub type Script { pub readonly interrupts: List<Interrupt>, pub readonly tasks: List<Task> }
+  // A handler wakes each task that's declared on its interrupt and in its kernel once, and no
+  // other.
+  claim every line in 0..@interrupts.size, kernel: Kernel, id: TaskId {
+    @interrupts[line].wakes.of(kernel).count_of(id)
+      == Int(id < @tasks.size and @tasks[id].is_on(kernel, line))
+  }
+
+// Puts the tasks in the order in which they run, and tells each interrupt which ones it wakes.
+pub fn Script.new(take interrupts: List<Interrupt>, take tasks: List<Task>) -> Script {
+  claim is_permutation(result.tasks, old tasks)
+  claim every id in 1..result.tasks.size {
+    result.tasks[id - 1].priority >= result.tasks[id].priority
+  }
+
+  tasks.sort_by(task => -task.priority)
+  for edit interrupt in interrupts { interrupt.wakes = PerKernel { urgent: [], ordinary: [] } }
+  for id, task in tasks {
+    invariant every line in 0..interrupts.size, kernel: Kernel, other: TaskId {
+      interrupts[line].wakes.of(kernel).count_of(other)
+        == Int(other < id and tasks[other].is_on(kernel, line))
+    }
+
+    interrupts[task.line].wakes.of(task.home).push(TaskId(id))
+  }
+
+  Script { interrupts, tasks }
+}
 
 pub data Interrupt {
   name: Text,
@@ -26,6 +53,10 @@ pub data Task {
   priority: Int,
   deadline: Nanos?,
   steps: List<Step> = [],  // The last one is an `end`, and no other is.
+}
+
+pub spec fn Task.is_on(self, kernel: Kernel, line: Int) -> Bool {
+  @home == kernel and @line == line
 }
 
 // `call` is how a report names the step.
