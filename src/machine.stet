@@ -1,5 +1,5 @@
-// The processor, and the two kernels that share it. Like a real kernel, it keeps no history. It
-// says what happens as notices, and whoever listens can time them.
+// The processor, and the two kernels that share it. Like a real kernel, it keeps no history, except
+// in proofs. It says what happens as notices, and whoever listens can time them.
 import ./backlog { Line }
 import ./kernel { Kernel, PerKernel }
 import ./nanos { Nanos }
@@ -16,6 +16,9 @@ pub type Notice =
   | crossed(task: TaskId, to: Kernel, step: Size)
   | finished(TaskId)  // a job
 
+// Notices in the order that they were given. Only proofs have it, so it takes no time or memory.
+pub type History = ProofOnly<List<Notice>>
+
 // The work that's left would run past the largest time.
 pub data OutOfTime {}
 
@@ -30,14 +33,30 @@ pub type Machine {
   positions: List<Position>,
   handler_spent: PerKernel<Nanos> = PerKernel { urgent: 0, ordinary: 0 },
   masked_by: TaskId? = none,
+  pub readonly history: History = proof_only([]),
 }
   claim @scheduler.members.size == @script.tasks.size
   claim @pipeline.is_masked == (@masked_by is not none)
   claim every kernel: Kernel {
     if @pipeline.stages.of(kernel).running is none { @handler_spent.of(kernel) == 0 }
   }
+  // At every moment, each event that has reached a kernel is waiting, being handled or done.
+  claim every kernel: Kernel, line: Line {
+    @reached(kernel, line) == @owed(kernel, line) + @history.count_of(:started(kernel, line))
+  }
+  claim every kernel: Kernel, line: Line {
+    @history.count_of(:started(kernel, line))
+      == Int(@running(kernel) == line) + @history.count_of(:handled(kernel, line))
+  }
+  // Each event that's done has given each of its tasks a job, which is owed or finished.
+  claim every id, task in @script.tasks {
+    @history.count_of(:handled(task.home, task.line))
+      == @jobs(id) + @history.count_of(:finished(id))
+  }
 
 pub fn Machine.new(take script: Script) -> Machine {
+  claim result.history.is_empty() and identical(result.script, old script)
+
   Machine {
     pipeline: Pipeline(script.interrupts.size),
     scheduler: Scheduler(script.tasks.map(task => task.home)),
@@ -49,10 +68,22 @@ pub fn Machine.new(take script: Script) -> Machine {
 // Runs the machine until an event's time, and then gives it the event.
 pub fn Machine.deliver<E>(edit self, time: Nanos, line: Line, tell: fn(Machine, Notice) fails E) {
   require time >= @now
+  claim identical(@script, old @script)
+
+  // The event arrives once, at its time, and no other does.
+  claim if succeeds {
+    @now == time and @history.last() == :arrived(line) and every other: Line {
+      @arrivals(other) == (old self).arrivals(other) + Int(other == line)
+    }
+  }
 
   @run(time, tell)
+
+  // The clock skips ahead only while there's nothing to do.
+  prove @now == time or @activity() is :idle
   @now = time
   @pipeline.raise(line)
+  @history = proof_only(@history + [:arrived(line)])
   tell(self, :arrived(line))
 }
 
@@ -64,11 +95,19 @@ pub fn Machine.drain<E>(edit self, tell: fn(Machine, Notice) fails E) {
       and every member in @scheduler.members { member.jobs == 0 }
   }
 
+  claim identical(@script, old @script)
+  claim every line: Line { @arrivals(line) == (old self).arrivals(line) }
+  claim if succeeds { is_complete(@script, @history) }
+
   @run(Int.max_value(), tell)
   if @activity() is not :idle { fail OutOfTime {} }
 }
 
 fn Machine.run<E>(edit self, limit: Nanos, tell: fn(Machine, Notice) fails E) {
+  claim identical(@script, old @script)
+  claim every line: Line { @arrivals(line) == (old self).arrivals(line) }
+  claim if succeeds { @now == limit or @activity() is :idle }
+
   loop {
     match @step(limit) {
       :paused => return
@@ -131,6 +170,7 @@ fn Machine.step(edit self, limit: Nanos) -> Outcome {
   require @now <= limit
   claim old @now <= @now <= limit
   claim identical(@script, old @script)
+  claim @history == if result is :noticed(notice) { old @history + [notice] } else { old @history }
   claim if result is :paused { @now == limit or (old self).activity() is :idle }
 
   // Only what was chosen gets the processor, and any notice is about that.
@@ -220,7 +260,7 @@ fn Machine.step(edit self, limit: Nanos) -> Outcome {
     @owed(:ordinary, line)
       == (old self).owed(:ordinary, line)
         - Int(result == :noticed(:started(:ordinary, line)))
-        + Int(result == :noticed(:handled(:urgent, line)) and @has_ordinary_handler(line))
+        + Int(result == :noticed(:handled(:urgent, line)) and @script.has_ordinary_handler(line))
   }
 
   // A handler that ends gives each task that's declared on it exactly one job. A task gets no
@@ -260,11 +300,13 @@ fn Machine.step(edit self, limit: Nanos) -> Outcome {
 }
 
 fn Machine.step_handler(edit self, kernel: Kernel, line: Line, limit: Nanos) -> Outcome {
+  proved require @running(kernel) is none or @running(kernel) == line
+
   // An event that arrives at this very moment may be on a lower line, so no handler starts yet.
   if @now == limit { return :paused }
   if @pipeline.stages.of(kernel).running is none {
     @pipeline.start(kernel, line)
-    return :noticed(:started(kernel, line))
+    return note(edit @history, :started(kernel, line))
   }
 
   // The urgent kernel also sees the events that it has no handler for, and passes them straight on.
@@ -275,7 +317,7 @@ fn Machine.step_handler(edit self, kernel: Kernel, line: Line, limit: Nanos) -> 
   @pipeline.finish(kernel)
   @scheduler.add_jobs(interrupt.wakes.of(kernel))
   if kernel == :urgent and interrupt.handler_time.ordinary is not none { @pipeline.pass_on(line) }
-  :noticed(:handled(kernel, line))
+  note(edit @history, :handled(kernel, line))
 }
 
 fn Machine.step_task(edit self, task: TaskId, limit: Nanos) -> Outcome {
@@ -285,7 +327,7 @@ fn Machine.step_task(edit self, task: TaskId, limit: Nanos) -> Outcome {
   // After it crosses, the task makes the call when its new kernel chooses to run it.
   if action.kernel(@script.tasks[task].home) is some(to) and to != @scheduler.members[task].kernel {
     @scheduler.move(task, to)
-    return :noticed(:crossed(task, to, position.step))
+    return note(edit @history, :crossed(task, to, position.step))
   }
 
   match action {
@@ -298,20 +340,26 @@ fn Machine.step_task(edit self, task: TaskId, limit: Nanos) -> Outcome {
       position.step += 1
       @masked_by = task
       @pipeline.set_masked(true)
-      :noticed(:masked(task))
+      note(edit @history, :masked(task))
     }
     :unmask => {
       position.step += 1
       @masked_by = none
       @pipeline.set_masked(false)
-      :noticed(:unmasked(task))
+      note(edit @history, :unmasked(task))
     }
     :end => {
       position.step = 0
       @scheduler.finish_job(task)
-      :noticed(:finished(task))
+      note(edit @history, :finished(task))
     }
   }
+}
+
+// Returns the outcome of a step that gives a notice.
+fn note(edit history: History, notice: Notice) -> Outcome {
+  history = proof_only(history + [notice])
+  :noticed(notice)
 }
 
 // Spends processor time on something that needs `time` in all, and returns whether it's done. If it
@@ -328,6 +376,29 @@ fn work(time: Nanos, edit spent: Nanos, edit now: Nanos, limit: Nanos) -> Bool {
 }
 
 // These are terms for the claims above.
+
+// Every event that arrived was handled exactly once by the urgent kernel, and exactly once by the
+// ordinary one if that has a handler for it. Each task finished one job for each of its events.
+pub spec fn is_complete(script: Script, history: [Notice]) -> Bool {
+  are_events_done = every kernel: Kernel, line: Line {
+    is_meant = kernel == :urgent or script.has_ordinary_handler(line)
+    events = if is_meant { history.count_of(:arrived(line)) } else { 0 }
+    history.count_of(:started(kernel, line)) == events
+      and history.count_of(:handled(kernel, line)) == events
+  }
+
+  are_events_done and every id, task in script.tasks {
+    history.count_of(:finished(id)) == history.count_of(:handled(task.home, task.line))
+  }
+}
+
+spec fn Machine.arrivals(self, line: Line) -> Int { @history.count_of(:arrived(line)) }
+
+// How many events on a line have ever reached a kernel.
+spec fn Machine.reached(self, kernel: Kernel, line: Line) -> Int {
+  if kernel == :urgent { return @arrivals(line) }
+  if @script.has_ordinary_handler(line) { @history.count_of(:handled(:urgent, line)) } else { 0 }
+}
 
 spec fn Machine.owed(self, kernel: Kernel, line: Line) -> Int { @pipeline.owed(kernel, line) }
 
@@ -384,10 +455,6 @@ spec fn Machine.only_task_ran(self, before: Machine, task: TaskId, outcome: Outc
     and identical(@pipeline.stages, before.pipeline.stages)
     and @handler_spent == before.handler_spent
     and every other: TaskId { other == task or @stood_still(before, other) }
-}
-
-spec fn Machine.has_ordinary_handler(self, line: Line) -> Bool {
-  @script.interrupts.get(line)?.handler_time.ordinary is not none
 }
 
 // When the running urgent handler will end, if nothing takes the processor from it.

@@ -36,6 +36,10 @@ pub fn Script.new(take interrupts: List<Interrupt>, take tasks: List<Task>) -> S
   Script { interrupts, tasks }
 }
 
+pub spec fn Script.has_ordinary_handler(self, line: Line) -> Bool {
+  @interrupts.get(line)?.handler_time.ordinary is not none
+}
+
 pub data Interrupt {
   name: Text,
   handler_time: PerKernel<Nanos?>,  // none if that kernel has no handler for it
