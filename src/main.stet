@@ -62,6 +62,9 @@ fn read_events(file: cli.FileOrDash, edit events: Feed, deliver: fn(Nanos, Line)
 type Observer { totals: Tally, is_tracing: Bool, has_printed: Bool = false }
 
 fn Observer.hear(edit self, state: Machine, notice: Notice) {
+  claim @totals.heard == old @totals.heard + [notice]
+  claim if notice is :crossed(_, _, _) { Observer.print.calls.size == 1 }
+
   elapsed = @totals.record(state, notice)
   if @is_tracing and report.detail(state, notice, elapsed) is some(line) { @print(state.now, line) }
   if report.incident(state, notice, elapsed) is some(line) { @print(state.now, line) }
@@ -72,27 +75,52 @@ fn Observer.print(edit self, now: Nanos, line: Str) {
   @has_printed = true
 }
 
-// Returns whether every deadline was met.
-fn simulate_files(options: Options) -> Bool {
-  var computer = Machine(read_script(options.script))
-  var events = Feed(computer.script, options.until?.nanos)
-  var observer = Observer { totals: Tally(computer.script), is_tracing: options.trace }
-  if options.events is some(file) {
-    read_events(file, edit events, (time, line) => observer.deliver(edit computer, time, line))
-  }
+// A machine, and an observer that has missed nothing.
+type Run { computer: Machine, observer: Observer }
+  claim @observer.totals.heard == @computer.history
 
-  events.finish((time, line) => observer.deliver(edit computer, time, line))
-  computer.drain((state, notice) => observer.hear(state, notice)) catch OutOfTime(_) {
-    fail BadInput { message: "the work runs past the largest time, which is about 292 years" }
-  }
-
-  if observer.has_printed { Console.print("") }
-  Console.print(report.summary(computer.script, observer.totals))
-  observer.totals.missed() == 0
+fn Run.new(take script: Script, is_tracing: Bool) -> Run {
+  observer = Observer { totals: Tally(script), is_tracing }
+  Run { computer: Machine(script), observer }
 }
 
-fn Observer.deliver(edit self, edit computer: Machine, time: Nanos, line: Line) {
-  computer.deliver(time, line, (state, notice) => @hear(state, notice))
+fn Run.deliver(edit self, time: Nanos, line: Line) {
+  // Each notice is heard before the machine goes on, and so with the right time.
+  claim before Observer.hear(_, state, notice) { state.history.last() == notice }
+
+  edit observer = @observer
+  @computer.deliver(time, line, (state, notice) => observer.hear(state, notice))
+}
+
+fn Run.finish(edit self) {
+  claim before Observer.hear(_, state, notice) { state.history.last() == notice }
+  claim if succeeds {
+    machine.is_complete(@computer.script, @observer.totals.heard)
+  }
+
+  edit observer = @observer
+  @computer.drain((state, notice) => observer.hear(state, notice)) catch OutOfTime(_) {
+    fail BadInput { message: "the work runs past the largest time, which is about 292 years" }
+  }
+}
+
+// Returns whether every deadline was met.
+fn simulate_files(options: Options) -> Bool {
+  // A summary is only of a whole run, in which every event and job was done exactly once.
+  claim before report.summary(script, totals) { machine.is_complete(script, totals.heard) }
+
+  var run = Run(read_script(options.script), options.trace)
+  var events = Feed(run.computer.script, options.until?.nanos)
+  if options.events is some(file) {
+    read_events(file, edit events, (time, line) => run.deliver(time, line))
+  }
+
+  events.finish((time, line) => run.deliver(time, line))
+  run.finish()
+
+  if run.observer.has_printed { Console.print("") }
+  Console.print(report.summary(run.computer.script, run.observer.totals))
+  run.observer.totals.missed() == 0
 }
 
 fn main() -> u8 {

@@ -2,7 +2,7 @@
 // of each one that's still in the machine. Events on one line are served in the order they came.
 import ./backlog { Line }
 import ./kernel { Kernel, PerKernel }
-import ./machine { Machine, Notice }
+import ./machine { History, Machine, Notice }
 import ./nanos { Nanos }
 import ./script { Script, Task, TaskId }
 
@@ -48,9 +48,12 @@ pub type Tally {
   pub readonly handlers: List<PerKernel<HandlerTally>>,
   pub readonly tasks: List<TaskTally>,
   being_handled: PerKernel<Nanos> = PerKernel { urgent: 0, ordinary: 0 },
+  pub readonly heard: History = proof_only([]),
 }
 
 pub fn Tally.new(script: Script) -> Tally {
+  claim result.heard.is_empty()
+
   handler = PerKernel { urgent: HandlerTally {}, ordinary: HandlerTally {} }
   Tally {
     handlers: List.filled(script.interrupts.size, handler),
@@ -61,6 +64,9 @@ pub fn Tally.new(script: Script) -> Tally {
 // Takes note of what has just happened. For a handler that starts or a job that ends, it returns
 // the time since the event arrived, and for anything else, 0.
 pub fn Tally.record(edit self, machine: Machine, notice: Notice) -> Nanos {
+  claim @heard == old @heard + [notice]
+
+  @heard = proof_only(@heard + [notice])
   match notice {
     :arrived(line) => @handlers[line].urgent.receive(machine.now, is_deferred: false)
     :started(kernel, line) => return @start_handler(kernel, line, machine.now)
