@@ -63,6 +63,7 @@ type Observer { totals: Tally, is_tracing: Bool, has_printed: Bool = false }
 
 fn Observer.hear(edit self, state: Machine, notice: Notice) {
   claim @totals.heard == old @totals.heard + [notice]
+  claim if (old @totals).has_exact_counts() { @totals.has_exact_counts() }
   claim if notice is :crossed(_, _, _) { Observer.print.calls.size == 1 }
 
   elapsed = @totals.record(state, notice)
@@ -78,6 +79,7 @@ fn Observer.print(edit self, now: Nanos, line: Str) {
 // A machine, and an observer that has missed nothing.
 type Run { computer: Machine, observer: Observer }
   claim @observer.totals.heard == @computer.history
+  claim @observer.totals.has_exact_counts()
 
 fn Run.new(take script: Script, is_tracing: Bool) -> Run {
   observer = Observer { totals: Tally(script), is_tracing }
@@ -107,7 +109,9 @@ fn Run.finish(edit self) {
 // Returns whether every deadline was met.
 fn simulate_files(options: Options) -> Bool {
   // A summary is only of a whole run, in which every event and job was done exactly once.
-  claim before report.summary(script, totals) { machine.is_complete(script, totals.heard) }
+  claim before report.summary(script, totals) {
+    machine.is_complete(script, totals.heard) and totals.has_exact_counts()
+  }
 
   var run = Run(read_script(options.script), options.trace)
   var events = Feed(run.computer.script, options.until?.nanos)

@@ -51,8 +51,21 @@ pub type Tally {
   pub readonly heard: History = proof_only([]),
 }
 
+// The columns Handled, Jobs and Strays count just what has been heard.
+pub spec fn Tally.has_exact_counts(self) -> Bool {
+  are_handlers_exact = every line in 0..@handlers.size, kernel: Kernel {
+    @handlers[line].of(kernel).waits.count == @heard.count_of(:started(kernel, line))
+  }
+
+  are_handlers_exact and every id, task in @tasks {
+    task.responses.count == @heard.count_of(:finished(id))
+      and task.strays
+        == @heard.count(notice => notice is :crossed(mover, :ordinary, _) and mover == id)
+  }
+}
+
 pub fn Tally.new(script: Script) -> Tally {
-  claim result.heard.is_empty()
+  claim result.heard.is_empty() and result.has_exact_counts()
 
   handler = PerKernel { urgent: HandlerTally {}, ordinary: HandlerTally {} }
   Tally {
@@ -65,6 +78,7 @@ pub fn Tally.new(script: Script) -> Tally {
 // the time since the event arrived, and for anything else, 0.
 pub fn Tally.record(edit self, machine: Machine, notice: Notice) -> Nanos {
   claim @heard == old @heard + [notice]
+  claim if (old self).has_exact_counts() { @has_exact_counts() }
 
   @heard = proof_only(@heard + [notice])
   match notice {
