@@ -1,3 +1,6 @@
+import ./model
+import ./yards { random_yard }
+
 const plain = "interrupt wheel urgent 1us\n"
 
 const timed =
@@ -31,6 +34,12 @@ test "an end time extends the timers, or cuts the events short" {
 test "a timer stops before the largest time" {
   expect arrivals("interrupt a urgent 0ns every 5000000000s", "", until: Int.max_value())
     == [(0, 0), (5_000_000_000_000_000_000, 0)]
+}
+
+test "ticks and events arrive as they do in the plain model" (seed: u32) {
+  yard = random_yard(seed)
+  expect arrivals(yard.script(), yard.events_file(), yard.until.map(time => Nanos(time)))
+    == model.arrivals(yard).map(((time, line)) => (Nanos(time), Line(line)))
 }
 
 fn expect_refused(line: Str, message: Str) {

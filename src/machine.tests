@@ -90,7 +90,7 @@ test "work that would run past the largest time fails" {
 }
 
 fn Yard.timeline(self) -> List<(Nanos, Notice)> {
-  timeline(@script(), @events.map(((time, line)) => (Nanos(time), Line(line))))
+  timeline(@script(), model.arrivals(self).map(((time, line)) => (Nanos(time), Line(line))))
 }
 
 // Words a notice as the model does.

@@ -1,7 +1,7 @@
 // These tests run the real main on a simulated machine.
 import server/scenarios { CommandResult, run_command, start_command, write_file }
 import ./model
-import ./yards { random_yard }
+import ./yards { Yard, random_yard }
 
 const yard_script: [u8] = embed "../examples/yard.script"
 const yard_events: [u8] = embed "../examples/yard.events"
@@ -94,14 +94,18 @@ test "a trace" with scenarios {
   })
 }
 
+fn Yard.run_command(self) -> CommandResult {
+  write_file("random", @script())
+  until = @until.map(time => " --until {time}ns") else ""
+  run_command("random -{until}", input: @events_file())
+}
+
 test "every crossing in the plain model is printed, and no other" (seed: u32) with scenarios {
   yard = random_yard(seed)
-  events = yard.events.map(((time, line)) => "{time}ns i{line}").join("\n")
   with_tool(() => {
-    write_file("random", yard.script())
     script_lines = yard.script().lines().map(line => Text(line))
     var crossings = List<Text>()
-    for line in run_command("random -", input: events).stdout.lines() {
+    for line in yard.run_command().stdout.lines() {
       (before, some(cause)) = line.cut_text(" kernel: ") else continue
       (call, some(number)) = cause.trim_suffix(")").cut_text(" (line ") else panic("no line")
       [time, task, verb, _, _, kernel] = before.words().list() else panic("not a crossing")

@@ -1,6 +1,6 @@
 // A slow, plain version of the computer, which shares no code with the real one. It goes one
 // nanosecond at a time, and keeps every event in a list with the time at which it arrived.
-import ./yards { Op, Yard, kernel_names }
+import ./yards { Op, Yard, YardTimer, kernel_names }
 
 data Event { line: Int, arrival: Int }
 data Handler { event: Event, left: Int }
@@ -22,7 +22,24 @@ pub data Model {
 
 type Turn = start(kernel: Int) | handler(kernel: Int) | task(Int) | nobody
 
+// Returns the time and line of each tick and event that reaches the computer.
+pub fn arrivals(yard: Yard) -> List<(Int, Int)> {
+  var all = List<(Int, Int)>()
+  for now in 0..=(yard.until else yard.events.last()?.0 else 0) {
+    for line, timer in yard.timers {
+      some(YardTimer { from, period }) = timer else continue
+      since = now - (from else 0)
+      if since >= 0 and since % period == 0 { all.push((now, line)) }
+    }
+
+    all += yard.events.filter(((time, _)) => time == now)
+  }
+
+  all
+}
+
 pub fn run(yard: Yard) -> Model {
+  events = arrivals(yard)
   var model = Model {
     yard,
     tasks: yard.tasks.map(task => TaskState { kernel: task.home }),
@@ -33,7 +50,7 @@ pub fn run(yard: Yard) -> Model {
   loop {
     // What takes no time goes before this moment's events, but handlers start after them.
     while model.turn() is :task(task) and model.try_instant_step(task) {}
-    for (time, line) in yard.events {
+    for (time, line) in events {
       if time == model.now {
         model.enqueue(0, Event { line, arrival: time })
         model.say("i{line} arrived")
@@ -41,9 +58,7 @@ pub fn run(yard: Yard) -> Model {
     }
 
     while model.try_instant_turn() {}
-    if model.turn() is :nobody and yard.events.all(((time, _)) => time <= model.now) {
-      return model
-    }
+    if model.turn() is :nobody and events.all(((time, _)) => time <= model.now) { return model }
 
     model.tick()
   }

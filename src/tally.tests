@@ -12,7 +12,8 @@ fn expect_summary(times: Times, all: [Int]) {
 test "every figure is the plain model's" (seed: u32) {
   yard = random_yard(seed)
   var machine = Machine(parser.parse(yard.script())), tally = Tally(machine.script)
-  for (time, line) in yard.events {
+  events = model.arrivals(yard)
+  for (time, line) in events {
     machine.deliver(time, line, (state, notice) => { _ = tally.record(state, notice) })
   }
 
@@ -27,7 +28,7 @@ test "every figure is the plain model's" (seed: u32) {
 
       // Each kernel handles every event that's meant for it, once.
       is_meant = kernel == :urgent or yard.handlers[line][1] is not none
-      arrived = yard.events.count(((_, source)) => source == line and is_meant)
+      arrived = events.count(((_, source)) => source == line and is_meant)
       expect handler.received == arrived and handler.waits.count == arrived
     }
   }

@@ -9,8 +9,16 @@ pub type Op = compute(Int) | call(kernel: Int, time: Int) | mask | unmask | end
 
 pub data YardTask { home: Int, line: Int, priority: Int, deadline: Int, ops: List<Op> }
 
+pub data YardTimer { from: Int?, period: Int }
+
 // Interrupts are named i0, i1… and tasks t0, t1…. Each event is a time and an interrupt.
-pub data Yard { handlers: List<[Int?; 2]>, tasks: List<YardTask>, events: List<(Int, Int)> }
+pub data Yard {
+  handlers: List<[Int?; 2]>,
+  timers: List<YardTimer?>,
+  tasks: List<YardTask>,
+  events: List<(Int, Int)>,
+  until: Int?,
+}
 
 const longest_service = 6
 
@@ -25,7 +33,24 @@ pub fn random_yard(seed: Int) -> Yard {
     events.push((time, rng.below(handlers.size)))
   }
 
-  Yard { handlers, tasks, events }
+  timers = handlers.map(_ => random_timer(edit rng))
+  Yard { handlers, timers, tasks, events, until: random_until(time, edit rng) }
+}
+
+fn random_timer(edit rng: Rng) -> YardTimer? {
+  if rng.chance(0.75) { return none }
+  from: Int? = if rng.chance(0.5) { rng.below(60) } else { none }
+  YardTimer { from, period: 1 + rng.below(60) }
+}
+
+// It may be before the last event, at it or after it.
+fn random_until(last_event: Int, edit rng: Rng) -> Int? {
+  match rng.below(6) {
+    0 => rng.below(last_event + 1)
+    1 => last_event
+    2 => last_event + rng.below(100)
+    else => none
+  }
 }
 
 fn random_handlers(edit rng: Rng) -> [Int?; 2] {
@@ -66,12 +91,21 @@ pub fn Op.text(self) -> Text {
   }
 }
 
+pub fn Yard.events_file(self) -> Text {
+  @events.map(((time, line)) => "{time}ns i{line}\n").join("")
+}
+
 pub fn Yard.script(self) -> Text {
   var text = ""
   for line, times in @handlers {
     text += "interrupt i{line}"
     for kernel, name in kernel_names {
       if times[kernel] is some(time) { text += " {name} {time}ns" }
+    }
+
+    if @timers[line] is some(timer) {
+      text += " every {timer.period}ns"
+      if timer.from is some(time) { text += " from {time}ns" }
     }
 
     text += "\n"
