@@ -1,6 +1,7 @@
 // These tests run the real main on a simulated machine.
 import server/scenarios { CommandResult, run_command, start_command, write_file }
 import ./model
+import ./printout
 import ./yards { Yard, random_yard }
 
 const yard_script: [u8] = embed "../examples/yard.script"
@@ -94,10 +95,11 @@ test "a trace" with scenarios {
   })
 }
 
-fn Yard.run_command(self) -> CommandResult {
+fn Yard.run_command(self, is_tracing: Bool = false) -> CommandResult {
   write_file("random", @script())
   until = @until.map(time => " --until {time}ns") else ""
-  run_command("random -{until}", input: @events_file())
+  trace_flag = if is_tracing { " --trace" } else { "" }
+  run_command("random -{until}{trace_flag}", input: @events_file())
 }
 
 test "every crossing in the plain model is printed, and no other" (seed: u32) with scenarios {
@@ -116,6 +118,34 @@ test "every crossing in the plain model is printed, and no other" (seed: u32) wi
 
     expect crossings == model.run(yard).log.filter(line => line.contains("crossed"))
   })
+}
+
+// The fixed examples check the tables' headings and padding, which this leaves out.
+fn summary_rows(lines: [Str]) -> List<Text> {
+  lines
+    .filter(
+      line => not (line.is_empty() or line.starts_with("Interrupt ") or line.starts_with("Task "))
+    )
+    .map(line => line.words().list().join(" "))
+}
+
+fn expect_plain_output(yard: Yard) {
+  expected = model.run(yard)
+  with_tool(() => {
+    for is_tracing in [true, false] {
+      result = yard.run_command(is_tracing)
+      lines = result.stdout.lines()
+      timeline = printout.timeline(expected, is_tracing)
+      expect lines.first_items(timeline.size).map(line => Text(line)) == timeline
+      expect summary_rows(lines[timeline.size..]) == printout.summary(expected)
+      expect result.exit_code == Int(expected.tasks.any(task => task.missed > 0))
+      expect result.stderr.is_empty()
+    }
+  })
+}
+
+test "the trace, the summary and the exit code are the plain model's" (seed: u32) with scenarios {
+  expect_plain_output(random_yard(seed))
 }
 
 fn refusal(message: Str) -> CommandResult {

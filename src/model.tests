@@ -1,12 +1,28 @@
 // A slow, plain version of the computer, which shares no code with the real one. It goes one
 // nanosecond at a time, and keeps every event in a list with the time at which it arrived.
-import ./yards { Op, Yard, YardTimer, kernel_names }
+import ./yards { Op, Yard, YardTimer, kernel_names, time_text }
 
 data Event { line: Int, arrival: Int }
 data Handler { event: Event, left: Int }
-data TaskState { kernel: Int, jobs: List<Event> = [], step: Int = 0, spent: Int = 0 }
 
-pub data HandlerRecord { waits: List<Int> = [], deferred: Int = 0, most_waiting: Int = 0 }
+pub data TaskState {
+  kernel: Int,
+  jobs: List<Event> = [],
+  step: Int = 0,
+  spent: Int = 0,
+  strays: Int = 0,
+  missed: Int = 0,
+}
+
+pub data HandlerRecord {
+  received: Int = 0,
+  waits: List<Int> = [],
+  deferred: Int = 0,
+  most_waiting: Int = 0,
+}
+
+// A line that --trace prints. An incident is printed without it too.
+pub data TraceLine { time: Int, text: Text, is_incident: Bool }
 
 pub data Model {
   yard: Yard,
@@ -17,7 +33,9 @@ pub data Model {
   queues: List<List<Event>> = [[], []],
   handlers: List<Handler?> = [none, none],
   masker: Int? = none,
+  held_back: List<Int> = [],  // the line of each event that this mask has deferred
   log: List<Text> = [],
+  trace: List<TraceLine> = [],
 }
 
 type Turn = start(kernel: Int) | handler(kernel: Int) | task(Int) | nobody
@@ -54,6 +72,7 @@ pub fn run(yard: Yard) -> Model {
       if time == model.now {
         model.enqueue(0, Event { line, arrival: time })
         model.say("i{line} arrived")
+        model.show("i{line} arrived")
       }
     }
 
@@ -66,9 +85,14 @@ pub fn run(yard: Yard) -> Model {
 
 fn Model.say(edit self, what: Str) { @log.push("{@now}: {what}") }
 
+fn Model.show(edit self, take text: Text, is_incident: Bool = false) {
+  @trace.push(TraceLine { time: @now, text, is_incident })
+}
+
 fn Model.enqueue(edit self, kernel: Int, event: Event) {
   @queues[kernel].push(event)
   edit record = @handler_records[event.line][kernel]
+  record.received += 1
   if kernel == 1 and @masker is not none { record.deferred += 1 }
   waiting = @queues[kernel].count(other => other.line == event.line)
   record.most_waiting = max(record.most_waiting, waiting)
@@ -103,6 +127,11 @@ fn Model.try_instant_turn(edit self) -> Bool {
       @handlers[kernel] = Handler { event, left: @yard.handlers[event.line][kernel] else 0 }
       @handler_records[event.line][kernel].waits.push(@now - event.arrival)
       @say("i{event.line} started {kernel_names[kernel]}")
+      if @yard.handlers[event.line][kernel] is not none {
+        wait = time_text(@now - event.arrival)
+        @show("i{event.line}'s {kernel_names[kernel]} handler started, after {wait}")
+      }
+
       @finish_handler_if_done(kernel)
       true
     }
@@ -119,7 +148,14 @@ fn Model.finish_handler_if_done(edit self, kernel: Int) {
     if task.line == event.line and task.home == kernel { @tasks[id].jobs.push(event) }
   }
 
-  if kernel == 0 and @yard.handlers[event.line][1] is not none { @enqueue(1, event) }
+  is_passed_on = kernel == 0 and @yard.handlers[event.line][1] is not none
+  if is_passed_on { @enqueue(1, event) }
+  if is_passed_on and @masker is not none {
+    @held_back.push(event.line)
+    @show("i{event.line} was deferred: {@held_back.count(line => line == event.line)} waiting")
+  } else if @yard.handlers[event.line][kernel] is not none {
+    @show("i{event.line}'s {kernel_names[kernel]} handler ended")
+  }
 }
 
 fn Model.try_instant_step(edit self, id: Int) -> Bool {
@@ -134,6 +170,10 @@ fn Model.try_instant_step(edit self, id: Int) -> Bool {
   if needed != @tasks[id].kernel {
     @tasks[id].kernel = needed
     @say("t{id} crossed to {kernel_names[needed]} for {op.text()}")
+    @tasks[id].strays += needed
+    move = ["returned to the urgent", "strayed into the ordinary"][needed]
+    cause = "{op.text()} (line {@yard.line_number(id, @tasks[id].step)})"
+    @show("t{id} {move} kernel: {cause}", is_incident: true)
     return true
   }
 
@@ -142,21 +182,47 @@ fn Model.try_instant_step(edit self, id: Int) -> Bool {
     :mask => {
       @masker = id
       @say("t{id} masked")
+      @show("t{id} masked")
     }
     :unmask => {
       @masker = none
       @say("t{id} unmasked")
+      @show_replay(id)
     }
     :end => {
       event = @tasks[id].jobs.remove(0)
       @responses[id].push(@now - event.arrival)
       @say("t{id} finished")
+      @show_response(id, @now - event.arrival)
     }
   }
 
   @tasks[id].step = (@tasks[id].step + 1) % @yard.tasks[id].ops.size
   @tasks[id].spent = 0
   true
+}
+
+// This lists what was said to be deferred, where the real trace reads the kernel's counters.
+fn Model.show_replay(edit self, id: Int) {
+  var text = "t{id} unmasked", separator = ", replaying"
+  for line in 0..@yard.handlers.size {
+    count = @held_back.count(held => held == line)
+    if count == 0 { continue }
+    text += "{separator} {count} i{line}"
+    separator = ","
+  }
+
+  @held_back.clear()
+  @show(text)
+}
+
+fn Model.show_response(edit self, id: Int, response: Int) {
+  took = time_text(response)
+  @show("t{id} finished, after {took}")
+  if @yard.tasks[id].deadline is some(deadline) and deadline < response {
+    @tasks[id].missed += 1
+    @show("t{id} missed its deadline of {time_text(deadline)}: it took {took}", is_incident: true)
+  }
 }
 
 fn Model.tick(edit self) {

@@ -38,7 +38,7 @@ test "every figure is the plain model's" (seed: u32) {
       tally.tasks[machine.script.tasks.find_where(task => task.name == "t{id}") else panic("lost")]
     responses = expected.responses[id]
     expect_summary(task.responses, responses)
-    expect task.missed == responses.count(response => response > declared.deadline)
+    expect task.missed == responses.count(response => response > (declared.deadline else response))
     expect task.strays == expected.log.count(line => line.contains("t{id} crossed to ordinary"))
   }
 }

@@ -7,7 +7,7 @@ pub const kernel_names: List<Text> = ["urgent", "ordinary"]
 
 pub type Op = compute(Int) | call(kernel: Int, time: Int) | mask | unmask | end
 
-pub data YardTask { home: Int, line: Int, priority: Int, deadline: Int, ops: List<Op> }
+pub data YardTask { home: Int, line: Int, priority: Int, deadline: Int?, ops: List<Op> }
 
 pub data YardTimer { from: Int?, period: Int }
 
@@ -78,7 +78,8 @@ fn random_task(handlers: [[Int?; 2]], edit rng: Rng) -> YardTask {
 
   if is_masked { ops.push(:unmask) }
   ops.push(:end)
-  YardTask { home, line, priority: rng.below(3), deadline: rng.below(40), ops }
+  deadline: Int? = if rng.chance(0.8) { rng.below(40) } else { none }
+  YardTask { home, line, priority: rng.below(3), deadline, ops }
 }
 
 pub fn Op.text(self) -> Text {
@@ -91,8 +92,21 @@ pub fn Op.text(self) -> Text {
   }
 }
 
+// Writes a time as the command should. No yard runs for as long as a millisecond.
+pub fn time_text(time: Int) -> Text {
+  require time < 1_000_000
+
+  if time < 1000 { "{time}ns" } else { "{F64(time) / 1000.0}us" }
+}
+
 pub fn Yard.events_file(self) -> Text {
   @events.map(((time, line)) => "{time}ns i{line}\n").join("")
+}
+
+// Returns where one of a task's steps is in the script.
+pub fn Yard.line_number(self, task: Int, step: Int) -> Int {
+  declarations = @handlers.size + 2 * (longest_service + 1)
+  declarations + @tasks[..task].sum(earlier => 1 + earlier.ops.size) + 2 + step
 }
 
 pub fn Yard.script(self) -> Text {
@@ -117,7 +131,8 @@ pub fn Yard.script(self) -> Text {
 
   for id, task in @tasks {
     text += "task t{id} {kernel_names[task.home]} on i{task.line} priority {task.priority}"
-    text += " deadline {task.deadline}ns\n"
+    if task.deadline is some(time) { text += " deadline {time}ns" }
+    text += "\n"
     for op in task.ops { text += "{op.text()}\n" }
   }
 

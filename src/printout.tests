@@ -1,0 +1,45 @@
+// What the command should print for a run of the plain model. It shares no code with the real
+// report.
+import ./model { Model }
+import ./yards { kernel_names, time_text }
+
+// Returns the lines before the summary.
+pub fn timeline(run: Model, is_tracing: Bool) -> List<Text> {
+  run.trace
+    .filter(line => is_tracing or line.is_incident)
+    .map(line => "0.{line.time.zero_pad(9)}s  {line.text}")
+}
+
+// Returns the rows of both tables without their headings, with one space between cells, and then
+// the last line.
+pub fn summary(run: Model) -> List<Text> {
+  var rows = List<Text>()
+  for line, records in run.handler_records {
+    for kernel, record in records {
+      if run.yard.handlers[line][kernel] is none { continue }
+      counts = "{record.received} {record.waits.size} {record.deferred} {record.most_waiting}"
+      rows.push("i{line} {kernel_names[kernel]} {counts} {spread(record.waits)}")
+    }
+  }
+
+  for priority in reverse 0..=(run.yard.tasks.map(task => task.priority).max() else 0) {
+    for id, task in run.yard.tasks {
+      if task.priority != priority { continue }
+      counts = "{run.responses[id].size} {run.tasks[id].strays} {run.tasks[id].missed}"
+      deadline = task.deadline.map(time => time_text(time)) else "-"
+      rows.push("t{id} {kernel_names[task.home]} {counts} {spread(run.responses[id])} {deadline}")
+    }
+  }
+
+  missed = amount(run.tasks.sum(task => task.missed), "missed deadline")
+  rows + ["{missed}, {amount(run.tasks.sum(task => task.strays), "stray call")}"]
+}
+
+fn spread(times: [Int]) -> Text {
+  (some(best), some(worst)) = (times.min(), times.max()) else return "- - -"
+  "{time_text(best)} {time_text(times.sum() / times.size)} {time_text(worst)}"
+}
+
+fn amount(count: Int, noun: Str) -> Text {
+  if count == 1 { "1 {noun}" } else { "{count.with_commas()} {noun}s" }
+}
