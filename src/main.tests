@@ -2,7 +2,7 @@
 import server/scenarios { CommandResult, run_command, start_command, write_file }
 import ./model
 import ./printout
-import ./yards { Yard, random_yard }
+import ./yards { Yard, large_yard, random_yard }
 
 const yard_script: [u8] = embed "../examples/yard.script"
 const yard_events: [u8] = embed "../examples/yard.events"
@@ -146,6 +146,10 @@ fn expect_plain_output(yard: Yard) {
 
 test "the trace, the summary and the exit code are the plain model's" (seed: u32) with scenarios {
   expect_plain_output(random_yard(seed))
+}
+
+test "so are those of a yard with many interrupts and tasks" (seed: u32) with scenarios {
+  expect_plain_output(large_yard(seed))
 }
 
 fn refusal(message: Str) -> CommandResult {

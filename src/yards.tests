@@ -1,5 +1,4 @@
-// Random scripts and events, for tests. They're small and busy, so that ties and backlogs are
-// common.
+// Random scripts and events, for tests. They're busy, so that ties and backlogs are common.
 import random { Rng }
 
 // Index 0 of a pair is the urgent kernel, and 1 is the ordinary one.
@@ -24,21 +23,35 @@ const longest_service = 6
 
 pub fn random_yard(seed: Int) -> Yard {
   var rng = random.new(seed)
-  handlers = List.filled_by(1 + rng.below(4), _ => random_handlers(edit rng))
-  tasks = List.filled_by(rng.below(6), _ => random_task(handlers, edit rng))
+  sizes = Sizes { interrupts: 1 + rng.below(4), tasks: rng.below(6), events: rng.below(30) }
+  yard_of(sizes, timer_chance: 0.25, edit rng)
+}
+
+// Returns a yard whose interrupts and tasks both fill more than one word of a bitmap.
+pub fn large_yard(seed: Int) -> Yard {
+  var rng = random.new(seed)
+  sizes = Sizes { interrupts: 65 + rng.below(80), tasks: 65 + rng.below(80), events: 150 }
+  yard_of(sizes, timer_chance: 0.03, edit rng)
+}
+
+data Sizes { interrupts: Int, tasks: Int, events: Int }
+
+fn yard_of(sizes: Sizes, timer_chance: F64, edit rng: Rng) -> Yard {
+  handlers = List.filled_by(sizes.interrupts, _ => random_handlers(edit rng))
+  tasks = List.filled_by(sizes.tasks, _ => random_task(handlers, edit rng))
   longest_gap = 1 + rng.below(30)
   var events = List<(Int, Int)>(), time = 0
-  for _ in 0..rng.below(30) {
+  for _ in 0..sizes.events {
     time += rng.below(longest_gap + 1)
     events.push((time, rng.below(handlers.size)))
   }
 
-  timers = handlers.map(_ => random_timer(edit rng))
+  timers = handlers.map(_ => random_timer(timer_chance, edit rng))
   Yard { handlers, timers, tasks, events, until: random_until(time, edit rng) }
 }
 
-fn random_timer(edit rng: Rng) -> YardTimer? {
-  if rng.chance(0.75) { return none }
+fn random_timer(chance: F64, edit rng: Rng) -> YardTimer? {
+  if not rng.chance(chance) { return none }
   from: Int? = if rng.chance(0.5) { rng.below(60) } else { none }
   YardTimer { from, period: 1 + rng.below(60) }
 }
