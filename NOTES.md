@@ -23,7 +23,8 @@
 - The replay after `unmask` counts toward the task's response, even if only `end` is left.
 - Masks don't nest. A script is refused if a task calls an urgent service or ends while it's masked, or if its kernel has no handler for its interrupt.
 - A job that ends just at its deadline is on time. A late job runs to its end, and is reported then.
+- At one instant, timers tick in the order that they're declared, before the events from the file. With no events and no `--until`, only the ticks at 0 arrive.
 - Events and ticks at exactly the `--until` time arrive, and reading stops at the first later event. All the work that's left then runs to its end.
 - `Most waiting` includes an event that's served at once, so it's at least 1 if any arrived.
-- Times are whole nanoseconds, up to about 292 years. A finer or larger one is refused, as is a run that would go past the largest. Only a mean is rounded, downward.
+- Times are whole nanoseconds, up to about 292 years. A finer or larger one is refused, as is a run that would go past the largest or start a handler at it. Only a mean is rounded, downward.
 - A bad line of events ends the run with no summary, though earlier incidents have been printed.

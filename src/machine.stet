@@ -95,9 +95,11 @@ pub fn Machine.drain<E>(edit self, tell: fn(Machine, Notice) fails E) {
       and every member in @scheduler.members { member.jobs == 0 }
   }
 
-  claim identical(@script, old @script)
-  claim every line: Line { @arrivals(line) == (old self).arrivals(line) }
+  // No event is lost, repeated or made up, and only the end of time is a reason to give up.
   claim if succeeds { is_complete(@script, @history) }
+  claim every line: Line { @arrivals(line) == (old self).arrivals(line) }
+  claim if fails OutOfTime { @now == Int.max_value() }
+  claim identical(@script, old @script)
 
   @run(Int.max_value(), tell)
   if @activity() is not :idle { fail OutOfTime {} }

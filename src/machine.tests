@@ -89,6 +89,13 @@ test "work that would run past the largest time fails" {
   expect timeline(script, [(Int.max_value() - 9, 0)]) fails OutOfTime {}
 }
 
+test "no handler starts at the largest time, even one that takes no time" {
+  script = "interrupt a urgent 0ns"
+  last = Int.max_value()
+  expect times_of(:handled(:urgent, 0), timeline(script, [(last - 1, 0)])) == [last - 1]
+  expect timeline(script, [(last, 0)]) fails OutOfTime {}
+}
+
 fn Yard.timeline(self) -> List<(Nanos, Notice)> {
   timeline(@script(), model.arrivals(self).map(((time, line)) => (Nanos(time), Line(line))))
 }

@@ -64,7 +64,7 @@ type Observer { totals: Tally, is_tracing: Bool, has_printed: Bool = false }
 fn Observer.hear(edit self, state: Machine, notice: Notice) {
   claim @totals.heard == old @totals.heard + [notice]
   claim if (old @totals).has_exact_counts() { @totals.has_exact_counts() }
-  claim if notice is :crossed(_, _, _) { Observer.print.calls.size == 1 }
+  claim if notice is :crossed(_, _, _) { Console.print.calls.size == 1 }
 
   elapsed = @totals.record(state, notice)
   if @is_tracing and report.detail(state, notice, elapsed) is some(line) { @print(state.now, line) }
