@@ -16,7 +16,7 @@ pub type Notice =
   | crossed(task: TaskId, to: Kernel, step: Size)
   | finished(TaskId)  // a job
 
-// Notices in the order that they were given. Only proofs have it, so it takes no time or memory.
+// Notices in the order that they were given. Only proofs have it, so it's never built at run time.
 pub type History = ProofOnly<List<Notice>>
 
 // The work that's left would run past the largest time.
@@ -56,6 +56,7 @@ pub type Machine {
 
 pub fn Machine.new(take script: Script) -> Machine {
   claim result.history.is_empty() and identical(result.script, old script)
+  claim every id, task in result.script.tasks { result.kernel_of(id) == task.home }
 
   Machine {
     pipeline: Pipeline(script.interrupts.size),
@@ -238,6 +239,12 @@ fn Machine.step(edit self, limit: Nanos) -> Outcome {
     :noticed(:masked(_)) => true
     :noticed(:unmasked(_)) => false
     else => old @pipeline.is_masked
+  }
+
+  claim @masked_by == match result {
+    :noticed(:masked(task)) => some(task)
+    :noticed(:unmasked(_)) => none
+    else => old @masked_by
   }
 
   // Each handler that starts ends once, before the next in its kernel starts.
