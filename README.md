@@ -67,15 +67,25 @@ A task crosses to the other kernel when its next step needs that. The processor 
 [NOTES.md](NOTES.md) has the finer rules.
 
 ## What's proved, and what's only tested
-These are proved for every script and every state of the machine (the claims are in src/machine.stet and the modules under it):
-- If an urgent event is waiting and no urgent handler is running, one starts at once, and then has the processor until it's done, masked or not.
-- The machine never chooses ordinary work while the urgent kernel has an event or a job, nor an ordinary task while an event waits unmasked.
+These are proved for each step of the machine, for every script and every state (the claims are in src/machine.stet and the modules under it):
+- If an urgent event is waiting and no urgent handler is running, one starts as soon as that instant's events have all arrived. It then has the processor until it's done, masked or not.
+- No ordinary handler or task gets any further while the urgent kernel has an event or a job. No ordinary task does while an event waits unmasked or is being replayed, or while another task has masked.
 - No ordinary handler starts under the mask.
-- An event's count falls only as its handler starts, and the ordinary kernel's count rises just when the urgent kernel finishes with an event that has an ordinary handler. A run that finishes leaves no event or job waiting.
+- Within a kernel, waiting events are served in the order that their interrupts are declared, and tasks by priority, unless one has masked.
+- Only one handler or task runs, and all the time that passes is its own. A handler or a step takes just the time that the script gives it, and a task takes its steps in order.
+- A handler that ends gives exactly one job to each task that's declared on it, and none to any other.
 - A task that has work is in exactly one kernel's ready set, and gets through a service only in that service's kernel.
-- A step of the machine moves a task exactly when it gives notice of a crossing, and the notice names the call that needed it.
+- A task moves exactly when the machine gives notice of a crossing, and the notice names the call that needed it.
 
-The rest is only tested: reading scripts and events, timers, waking tasks and timing their steps, the figures in the tables, the way from a notice to a printed line, and that a run finishes without a panic. On random scripts, the timeline, the figures and the printed crossings are compared with a plain model that goes a nanosecond at a time. Other tests take the ordinary work away, and check that no urgent handler's times change. At run time, each handler and job is checked to have an event behind it.
+These are proved for a whole run, through the code that the command calls (src/main.stet and src/tally.stet have the last two):
+- The clock skips ahead to the next event only when there's nothing to do.
+- In a run that finishes, each event that was given to the machine was handled exactly once in each kernel that has a handler for it. Each task finished exactly one job for each of its events, and nothing is left waiting. The machine gives up only at the largest time.
+- Every notice reaches the code that counts and prints, once and in order, before the machine goes on. Each crossing prints one line.
+- A summary is printed only for a run that finished. The counts behind its columns `Handled`, `Jobs` and `Strays` are exactly those of the notices.
+
+The proofs begin with a script that has been read and an event that's given to the machine. They end at those counts and at the call that prints, and they say nothing of a run that panics or never ends. So the rest is only tested: reading scripts and events, timers, `--until`, ties between equal priorities, waits, responses and the other figures, the words of each line and the tables' layout, the exit code, and that a run ends without a panic.
+
+On random scripts with timers and `--until`, of up to 144 interrupts and 144 tasks, the command is compared with a plain model that goes a nanosecond at a time. That covers every line with and without `--trace`, every cell of the summary, and the exit code. Other tests take the ordinary work away, and check that no urgent handler's times change. At run time, each handler and job is checked to have an arrival time behind it.
 
 ## Size
 Events are read as a stream. Seven hours of a busy yard (16 million interrupts) take about 3.5 seconds and under 1 MB. The kernels' counters never grow, but timing the events that wait takes memory: a burst of 10 million wheel events at one instant took 600 MB.
