@@ -75,6 +75,12 @@ test "a job whose work ends just as an event arrives has finished" {
   expect times_of(:finished(0), timeline(script, [(0, wheel), (7, wheel)])) == [7, 14]
 }
 
+test "an ordinary event doesn't hold a job back until after the next urgent one" {
+  script = office + "task count urgent on wheel priority 1\nend"
+  expect times_of(:finished(0), timeline(script, [(0, wheel), (2, wheel)])) == [2, 4]
+  expect times_of(:finished(0), timeline(script, [(0, wheel), (1, disk), (2, wheel)])) == [2, 4]
+}
+
 test "events that arrive together are served by line, whichever is listed first" {
   script = "interrupt a urgent 2ns\ninterrupt b urgent 2ns"
   notices = timeline(script, [(5, 1), (5, 0)])
