@@ -233,6 +233,12 @@ fn Machine.step(edit self, limit: Nanos) -> Outcome {
       }
   }
 
+  // Only an event that has an urgent handler can keep urgent jobs waiting as the next event
+  // arrives.
+  claim if result is :paused and (old self).activity() is :handler(:urgent, line) {
+    @script.interrupts.get(line)?.handler_time.urgent is not none
+  }
+
   // No ordinary handler starts under the mask, which only a task's mask and unmask steps change.
   claim if result is :noticed(:started(:ordinary, _)) { not old @pipeline.is_masked }
   claim @pipeline.is_masked == match result {

@@ -137,7 +137,7 @@ test "urgent handlers run at the same times as on a computer with no tasks" (see
   expect yard.urgent_handlers() == bare.urgent_handlers()
 }
 
-test "if no task strays, urgent jobs end at the same times without ordinary tasks" (seed: u32) {
+test "if no task strays, urgent jobs end at the same times with no ordinary work" (seed: u32) {
   yard = random_yard(seed)
   var urgent = yard.tasks.filter(task => task.home == 0)
   for edit task in urgent {
@@ -145,8 +145,19 @@ test "if no task strays, urgent jobs end at the same times without ordinary task
   }
 
   ordinary = yard.tasks.filter(task => task.home == 1)
-  expect Yard { ..yard, tasks: urgent + ordinary }.urgent_job_ends()
-    == Yard { ..yard, tasks: urgent }.urgent_job_ends()
+  ends = Yard { ..yard, tasks: urgent + ordinary }.urgent_job_ends()
+  expect ends == Yard { ..yard, tasks: urgent }.urgent_job_ends()
+  expect ends == Yard { ..yard, tasks: urgent }.without_ordinary_events().urgent_job_ends()
+}
+
+// Ticks become events, so that they don't depend on which event is the last.
+fn Yard.without_ordinary_events(self) -> Yard {
+  Yard {
+    ..self,
+    handlers: @handlers.map(times => [times[0] else 0, none]),
+    timers: @timers.map(_ => none),
+    events: model.arrivals(self).filter(((_, line)) => @handlers[line][0] is not none),
+  }
 }
 
 fn Yard.urgent_job_ends(self) -> List<(Nanos, Text)> {
