@@ -7,7 +7,7 @@
 
 ## Rules that must always hold
 1. The ordinary kernel never delays an urgent interrupt, however long it masks. Only other urgent handlers can.
-2. The urgent kernel sees every event first, and nothing ordinary runs while it has work to do.
+2. The urgent kernel sees every event first, and nothing ordinary runs while it has work to do. If no task strays, ordinary tasks and interrupts never change when an urgent job ends.
 3. No ordinary handler starts while the ordinary kernel is masked.
 4. Once it unmasks, every deferred event is replayed, exactly once, before any ordinary task goes on.
 5. A task belongs to one kernel at a time, and a service runs only in its own kernel.
@@ -19,7 +19,7 @@
 - A task that has strayed keeps its priority, among the ordinary kernel's tasks. Its later jobs wait behind the one that strayed.
 - Masking can change when a stray task returns, and so when it preempts urgent tasks of lower priority. It never changes when an urgent handler runs.
 - Crossing, switching tasks, `mask`, `unmask` and `end` take no time, and nor does passing on an event that has no urgent handler.
-- Steps that take no time go before the events that arrive at the same instant, and handlers start after all of those events.
+- Steps that take no time go before the events that arrive at the same instant, and so does passing on an earlier event that has no urgent handler. Handlers start after all of that instant's events.
 - The replay after `unmask` counts toward the task's response, even if only `end` is left.
 - Masks don't nest. A script is refused if a task calls an urgent service or ends while it's masked, or if its kernel has no handler for its interrupt.
 - A job that ends just at its deadline is on time. A late job runs to its end, and is reported then.

@@ -78,7 +78,8 @@ pub fn Machine.deliver<E>(edit self, time: Nanos, line: Line, tell: fn(Machine, 
     }
   }
 
-  @run(time, tell)
+  // The events of one instant all arrive before any of them is passed on.
+  if time > @now { @run(time, tell) }
 
   // The clock skips ahead only while there's nothing to do.
   prove @now == time or @activity() is :idle
@@ -317,15 +318,15 @@ fn Machine.step(edit self, limit: Nanos) -> Outcome {
 fn Machine.step_handler(edit self, kernel: Kernel, line: Line, limit: Nanos) -> Outcome {
   proved require @running(kernel) is none or @running(kernel) == line
 
-  // An event that arrives at this very moment may be on a lower line, so no handler starts yet.
-  if @now == limit { return :paused }
+  // An event that arrives at this very moment may be on a lower line, so no handler starts yet. But
+  // the urgent kernel also sees the events that it has no handler for, and passes them straight on.
+  interrupt = @script.interrupts[line]
+  if @now == limit and interrupt.handler_time.of(kernel) is not none { return :paused }
   if @pipeline.stages.of(kernel).running is none {
     @pipeline.start(kernel, line)
     return note(edit @history, :started(kernel, line))
   }
 
-  // The urgent kernel also sees the events that it has no handler for, and passes them straight on.
-  interrupt = @script.interrupts[line]
   time = interrupt.handler_time.of(kernel) else 0
   if not work(time, edit @handler_spent.of(kernel), edit @now, limit) { return :paused }
 

@@ -133,8 +133,19 @@ fn Yard.urgent_handlers(self) -> List<(Nanos, Notice)> {
 
 test "urgent handlers run at the same times as on a computer with no tasks" (seed: u32) {
   yard = random_yard(seed)
-  bare = Yard { ..yard, tasks: [], handlers: yard.handlers.map(times => [times[0] else 0, none]) }
+  var bare = Yard { ..yard, tasks: [] }
+  for edit times in bare.handlers {
+    times[1] = if times[0] is none { 0 } else { none }
+  }
+
   expect yard.urgent_handlers() == bare.urgent_handlers()
+
+  // Nor do the events that are only passed on make any difference to the rest.
+  with_handlers = yard.urgent_handlers().filter(((_, notice)) => {
+    notice is :started(_, line) | :handled(_, line) and yard.handlers[line][0] is not none
+  })
+
+  expect with_handlers == bare.without_ordinary_events().urgent_handlers()
 }
 
 test "if no task strays, urgent jobs end at the same times with no ordinary work" (seed: u32) {

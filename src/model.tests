@@ -67,7 +67,7 @@ pub fn run(yard: Yard) -> Model {
 
   loop {
     // What takes no time goes before this moment's events, but handlers start after them.
-    while model.turn() is :task(task) and model.try_instant_step(task) {}
+    while not model.is_handler_next() and model.try_instant_turn() {}
     for (time, line) in events {
       if time == model.now {
         model.enqueue(0, Event { line, arrival: time })
@@ -119,11 +119,20 @@ fn Model.turn(self) -> Turn {
   :nobody
 }
 
+fn Model.first_in_queue(self, kernel: Int) -> Int {
+  @queues[kernel].find_min_by(event => (event.line, event.arrival)) else panic("empty")
+}
+
+// This is false if the next event is only to be passed on.
+fn Model.is_handler_next(self) -> Bool {
+  :start(kernel) = @turn() else return false
+  @yard.handlers[@queues[kernel][@first_in_queue(kernel)].line][kernel] is not none
+}
+
 fn Model.try_instant_turn(edit self) -> Bool {
   match @turn() {
     :start(kernel) => {
-      first = @queues[kernel].find_min_by(event => (event.line, event.arrival)) else panic("empty")
-      event = @queues[kernel].remove(first)
+      event = @queues[kernel].remove(@first_in_queue(kernel))
       @handlers[kernel] = Handler { event, left: @yard.handlers[event.line][kernel] else 0 }
       @handler_records[event.line][kernel].waits.push(@now - event.arrival)
       @say("i{event.line} started {kernel_names[kernel]}")
