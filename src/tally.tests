@@ -1,3 +1,4 @@
+import sim
 import ./model
 import ./parser
 import ./yards { random_yard }
@@ -47,4 +48,25 @@ test "the mean of the largest times doesn't overflow" {
   var times = Times {}
   for _ in 0..3 { times.add(Int.max_value()) }
   expect times.mean() == Int.max_value()
+}
+
+// Returns the bytes that it takes to run and time a script, if each interrupt gets `count` events,
+// one every `gap`.
+fn memory_for(script: Str, count: Int, gap: Nanos) -> Int {
+  var machine = Machine(parser.parse(script)), tally = Tally(machine.script)
+  sim.bytes_allocated(() => {
+    for round in 0..count {
+      for line in 0..machine.script.interrupts.size {
+        machine.deliver(round * gap, line, (state, notice) => { _ = tally.record(state, notice) })
+      }
+    }
+
+    machine.drain((state, notice) => { _ = tally.record(state, notice) })
+  })
+}
+
+const hog = "interrupt go ordinary 0ns\ntask hog ordinary on go\nmask\ncompute 1s\nunmask\nend\n"
+
+test "100,000 ticks that wait under a mask take next to no memory" {
+  expect memory_for(hog, count: 100_000, gap: 1_000) < 1_000
 }
