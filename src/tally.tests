@@ -70,3 +70,12 @@ const hog = "interrupt go ordinary 0ns\ntask hog ordinary on go\nmask\ncompute 1
 test "100,000 ticks that wait under a mask take next to no memory" {
   expect memory_for(hog, count: 100_000, gap: 1_000) < 1_000
 }
+
+test "evenly spaced events take less than a byte each, wherever they wait" (
+  seed: u32,
+  gap: u8,
+  is_masked: Bool,
+) {
+  script = random_yard(seed).script() + if is_masked { hog } else { "" }
+  expect memory_for(script, count: 5_000, gap) < 5_000
+}
