@@ -84,9 +84,11 @@ These are proved for a whole run, through the code that the command calls (src/m
 - Every notice reaches the code that counts and prints, once and in order, before the machine goes on. Each crossing prints one line.
 - A summary is printed only for a run that finished. The counts behind its columns `Handled`, `Jobs` and `Strays` are exactly those of the notices.
 
+The queue that holds arrival times is also proved to give back just the times that were put in it, in order (src/arrivals.stet). How little memory it takes is only tested.
+
 The proofs begin with a script that has been read and an event that's given to the machine. They end at those counts and at the call that prints, and they say nothing of a run that panics or never ends. So the rest is only tested: reading scripts and events, timers, `--until`, ties between equal priorities, waits, responses and the other figures, the words of each line and the tables' layout, the exit code, and that a run ends without a panic.
 
 On random scripts with timers and `--until`, of up to 144 interrupts and 144 tasks, the command is compared with a plain model that goes a nanosecond at a time. That covers every line with and without `--trace`, every cell of the summary, and the exit code. Other tests take the ordinary work away, and check that no urgent handler's times change, and that if no task strays, no urgent job's do. At run time, each handler and job is checked to have an arrival time behind it.
 
 ## Size
-Events are read as a stream. Seven hours of a busy yard (16 million interrupts) take about 3.5 seconds and under 1 MB. The kernels' counters never grow, but timing the events that wait takes memory: a burst of 10 million wheel events at one instant took 600 MB.
+Events are read as a stream. Seven hours of a busy yard (16 million interrupts) take about 3.5 seconds and under 1 MB. The kernels' counters never grow, but an exact wait needs the arrival time of each event that's still waiting. Evenly spaced events share one entry, so 100 million ticks under one mask, or a burst of 10 million events at one instant, also take under 1 MB. Uneven ones take 12 bytes or more for each handler and task that they wait for: a backlog of 10 million uneven wheel events took 800 MB.

@@ -1,5 +1,6 @@
 // Times what the machine does. The kernels only count their events, so this keeps the arrival time
 // of each one that's still in the machine. Events on one line are served in the order they came.
+import ./arrivals { Arrivals }
 import ./backlog { Line }
 import ./kernel { Kernel, PerKernel }
 import ./machine { History, Machine, Notice }
@@ -34,14 +35,14 @@ pub data HandlerTally {
   deferred: Size = 0,  // received under the mask
   most_waiting: Size = 0,
   waits: Times = Times {},  // from an event's arrival until its handler starts
-  waiting: Deque<Nanos> = Deque(),
+  waiting: Arrivals = Arrivals(),
 }
 
 pub data TaskTally {
   responses: Times = Times {},  // from an event's arrival until its job ends
   missed: Size = 0,
   strays: Size = 0,
-  jobs: Deque<Nanos> = Deque(),
+  jobs: Arrivals = Arrivals(),
 }
 
 pub type Tally {
@@ -94,7 +95,7 @@ pub fn Tally.record(edit self, machine: Machine, notice: Notice) -> Nanos {
 }
 
 fn HandlerTally.receive(edit self, arrival: Nanos, is_deferred: Bool) {
-  @waiting.push_back(arrival)
+  @waiting.push(arrival)
   @received += 1
   @deferred += Int(is_deferred)
   @most_waiting = max(@most_waiting, @waiting.size)
@@ -102,7 +103,7 @@ fn HandlerTally.receive(edit self, arrival: Nanos, is_deferred: Bool) {
 
 fn Tally.start_handler(edit self, kernel: Kernel, line: Line, now: Nanos) -> Nanos {
   edit handler = @handlers[line].of(kernel)
-  arrival = handler.waiting.pop_front() else panic("a handler only starts for an event")
+  arrival = handler.waiting.pop() else panic("a handler only starts for an event")
   @being_handled.of(kernel) = arrival
   handler.waits.add(now - arrival)
   now - arrival
@@ -111,7 +112,7 @@ fn Tally.start_handler(edit self, kernel: Kernel, line: Line, now: Nanos) -> Nan
 fn Tally.finish_handler(edit self, kernel: Kernel, line: Line, machine: Machine) {
   arrival = @being_handled.of(kernel)
   interrupt = machine.script.interrupts[line]
-  for task in interrupt.wakes.of(kernel) { @tasks[task].jobs.push_back(arrival) }
+  for task in interrupt.wakes.of(kernel) { @tasks[task].jobs.push(arrival) }
   if kernel == :urgent and interrupt.handler_time.ordinary is not none {
     @handlers[line].ordinary.receive(arrival, is_deferred: machine.pipeline.is_masked)
   }
@@ -119,7 +120,7 @@ fn Tally.finish_handler(edit self, kernel: Kernel, line: Line, machine: Machine)
 
 fn Tally.finish_job(edit self, id: TaskId, machine: Machine) -> Nanos {
   edit task = @tasks[id]
-  arrival = task.jobs.pop_front() else panic("a job only runs for an event")
+  arrival = task.jobs.pop() else panic("a job only runs for an event")
   response = machine.now - arrival
   task.responses.add(response)
   task.missed += Int(is_late(machine.script.tasks[id], response))

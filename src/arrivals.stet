@@ -1,0 +1,65 @@
+// A queue of arrival times. Evenly spaced ones, such as a timer's ticks or a burst at one instant,
+// take the same room however many there are.
+import ./nanos { Nanos }
+
+// `count` times, which begin at `first` and are `gap` apart.
+data Series { first: Nanos, gap: Int = 0, count: Size = 1 } where count > 0
+
+pub type Arrivals { series: Deque<Series> = Deque(), pub readonly size: Size = 0 }
+  claim @size == @times().size
+
+pub spec fn Arrivals.times(self) -> [Int] { @series.items().flat_map(series => series.times()) }
+
+spec fn Series.times(self) -> [Int] { range_list(0, @count).map(at => @first + @gap * at) }
+
+pub fn Arrivals.new() -> Arrivals {
+  claim result.times().is_empty()
+
+  Arrivals {}
+}
+
+pub fn Arrivals.push(edit self, time: Nanos) {
+  claim @times() == (old self).times() + [time]
+
+  @size += 1
+  spec before = @series.items()
+  if edit @series.last() is some(series) and series.try_extend(time) {
+    spec earlier = before[..before.size - 1]
+    prove before == earlier + [before[before.size - 1]]
+    prove @series.items() == earlier + [@series.items()[before.size - 1]]
+    proof flat_map_join(earlier, [before[before.size - 1]], each => each.times())
+    proof flat_map_join(earlier, [@series.items()[before.size - 1]], each => each.times())
+    return
+  }
+
+  @series.push_back(Series { first: time })
+}
+
+// Removes and returns the time that was pushed first.
+pub fn Arrivals.pop(edit self) -> Nanos? {
+  claim (result is none) == (old self).times().is_empty()
+  claim if result is some(time) { [time] + @times() == (old self).times() }
+
+  series = try @series.pop_front()
+  @size -= 1
+  if series.count > 1 {
+    @series.push_front(Series {
+      ..series,
+      first: series.first + series.gap,
+      count: series.count - 1,
+    })
+  }
+
+  series.first
+}
+
+// Adds a time if it's the next in the series, as any second time is.
+fn Series.try_extend(edit self, time: Nanos) -> Bool {
+  claim @times() == if result { (old self).times() + [time] } else { (old self).times() }
+
+  gap = time - (@first + @gap * (@count - 1))
+  if @count > 1 and gap != @gap { return false }
+  @gap = gap
+  @count += 1
+  true
+}
