@@ -27,8 +27,6 @@ pub fn Arrivals.push(edit self, time: Nanos) {
     spec earlier = before[..before.size - 1]
     prove before == earlier + [before[before.size - 1]]
     prove @series.items() == earlier + [@series.items()[before.size - 1]]
-    proof flat_map_join(earlier, [before[before.size - 1]], each => each.times())
-    proof flat_map_join(earlier, [@series.items()[before.size - 1]], each => each.times())
     return
   }
 
