@@ -174,6 +174,16 @@ test "bad input is refused, with no summary" with scenarios {
   })
 }
 
+test "a file whose lines end with CR alone isn't taken for one long comment" with scenarios {
+  with_tool(() => {
+    write_file("cr_yard", yard_script.replace("\n", "\r"))
+    write_file("cr_events", yard_events.replace("\n", "\r"))
+    mistake = "line 1: a line has to end with LF or CR LF, and not with CR alone"
+    expect run_command("yard cr_events") == refusal("cr_events, {mistake}")
+    expect run_command("cr_yard --until 1s") == refusal("cr_yard, {mistake}")
+  })
+}
+
 test "a reader that goes away ends the tool with 141" with scenarios {
   with_tool(() => {
     process = start_command("yard events")
