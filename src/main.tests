@@ -1,4 +1,5 @@
 // These tests run the real main on a simulated machine.
+import random { Rng }
 import server/scenarios { CommandResult, run_command, start_command, write_file }
 import ./model
 import ./printout
@@ -181,6 +182,43 @@ test "a file whose lines end with CR alone isn't taken for one long comment" wit
     mistake = "line 1: a line has to end with LF or CR LF, and not with CR alone"
     expect run_command("yard cr_events") == refusal("cr_events, {mistake}")
     expect run_command("cr_yard --until 1s") == refusal("cr_yard, {mistake}")
+  })
+}
+
+// Gives some lines a comment, and ends each in one of the ways that are listed.
+fn retyped(text: Str, endings: [Str], edit rng: Rng) -> Text {
+  var result = ""
+  for line in text.lines() {
+    comment = if rng.chance(0.8) { " # a note" } else { "" }
+    result += "{line}{comment}{endings[rng.below(endings.size)]}"
+  }
+
+  result
+}
+
+test "comments and line endings never hide a line" (seed: u32) with scenarios {
+  yard = Yard { ..random_yard(seed), until: none }
+  var rng = random.new(seed)
+  with_tool(() => {
+    plain = yard.run_command(is_tracing: true)
+    write_file("script", retyped(yard.script(), ["\n", "\r\n", "\r\r\n"], edit rng))
+    write_file("events", retyped(yard.events_file(), ["\n", "\r\n", "\r\r\n"], edit rng))
+    expect run_command("script events --trace") == plain
+
+    // CR alone is refused wherever another line follows it.
+    for (name, text) in [("events", yard.events_file()), ("script", yard.script())] {
+      odd = retyped(text, ["\n", "\n", "\n", "\r"], edit rng)
+      write_file(name, odd)
+      result = run_command("script events --trace")
+      if odd.trim_end().find('\r') is some(at) {
+        expect result.exit_code == 2
+        expect result.stderr.starts_with("two-kernels: {name}, line {odd[..at].count("\n") + 1}: ")
+      } else {
+        expect result == plain
+      }
+
+      write_file(name, text)
+    }
   })
 }
 
