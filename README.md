@@ -41,7 +41,7 @@ Waits and responses are counted from the event's arrival. A wait ends when the h
 The exit code is 0 if every deadline was met, 1 if one was missed, 2 for bad input and 3 if the report couldn't be written.
 
 ## Input
-A time is a number and a unit (`ns`, `us`, `ms` or `s`), such as `1.5ms`. `#` begins a comment. An events file has a line `TIME INTERRUPT` for each event, in order of time.
+A time is a number and a unit (`ns`, `us`, `ms` or `s`), such as `1.5ms`. `#` begins a comment. Lines end with LF or CR LF, and a CR in the middle of one is refused. An events file has a line `TIME INTERRUPT` for each event, in order of time.
 
 A script declares these, each before it's used. KERNEL is `urgent` or `ordinary`.
 

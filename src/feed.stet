@@ -38,6 +38,7 @@ pub fn Feed.new(script: Script, until: Nanos?) -> Feed {
 // Reads a line such as "1.5ms wheel", and delivers its event after the ticks that are due by then.
 pub fn Feed.read_line<E>(edit self, text: [u8], deliver: fn(Nanos, Line) fails E) {
   @line_number += 1
+  parser.check_line_ending(text, @line_number)
   var words = text.cut('#').0.words()
   time_word = words.next() else return
   (some(name), none) = (words.next(), words.next()) else fail @invalid("expected TIME INTERRUPT")

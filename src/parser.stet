@@ -23,6 +23,7 @@ type OpenTask { task: Task, line_number: Int, is_masked: Bool = false }
 pub fn parse(text: Str) -> Script fails InvalidLine {
   var parser = Parser {}
   for index, line in text.lines() {
+    check_line_ending(line, index + 1)
     words = line.cut('#').0.words().list()
     if words.is_empty() { continue }
     parser.read_line(words, index + 1) catch mistake {
@@ -35,6 +36,16 @@ pub fn parse(text: Str) -> Script fails InvalidLine {
   }
 
   Script(parser.interrupts, parser.tasks.values())
+}
+
+// CR alone doesn't end a line, so a comment before it would silently hide the lines after it.
+pub fn check_line_ending(line: [u8], number: Int) {
+  if line.trim().has('\r') {
+    fail InvalidLine {
+      number,
+      message: "a line has to end with LF or CR LF, and not with CR alone",
+    }
+  }
 }
 
 fn Parser.read_line(edit self, words: [Str], line_number: Int) {
