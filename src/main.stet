@@ -76,6 +76,9 @@ fn Observer.print(edit self, now: Nanos, line: Str) {
   @has_printed = true
 }
 
+// No notice is counted without its chance to be printed.
+claim never uses Tally.record except [Observer.hear]
+
 // A machine, and an observer that has missed nothing.
 type Run { computer: Machine, observer: Observer }
   claim @observer.totals.heard == @computer.history
