@@ -4,6 +4,11 @@
 - **May an ordinary task call an urgent service?** It would have to enter the urgent kernel, where it could delay urgent work. So a script that does this is refused.
 - **When does a task that strayed go back?** At its next call of an urgent service, or at the end of its script. Until then it's an ordinary task, and masking delays it.
 - **In what order are deferred events replayed?** Counters don't remember the order of arrival, so interrupts are replayed in the order in which they're declared.
+- **May masking delay an urgent task that never strays?** It can, by way of one that does. A mask holds the stray task back, and when that returns it preempts urgent tasks of lower priority, which may then miss a deadline that they'd have met. The alternative is for a returning task to wait behind them until its job ends.
+- **Is each ordinary call a stray, or only the one that crosses?** A task that calls two ordinary services in a row crosses once, so only the first is reported and counted in `stray calls`. The alternative is a line for each call.
+- **Should events after `--until` be checked?** Reading stops at the first later event, so that an endless pipe can be cut short. If the file is out of order after that, an event that was due is left out with no warning. The alternative is to read a file to its end.
+- **Must memory stay fixed for a backlog of uneven events?** Their arrival times are kept so that waits are exact, and so memory grows with that backlog. Counters alone would give exact counts, but only approximate best and worst times.
+- **Does the very last nanosecond matter?** A handler that would start at the largest time is refused as running past it, even if it takes 0ns. Allowing it would need a special case in the machine, for a run of 292 years.
 
 ## Rules that must always hold
 1. The ordinary kernel never delays an urgent interrupt, however long it masks. Only other urgent handlers can.

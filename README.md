@@ -38,7 +38,7 @@ Waits and responses are counted from the event's arrival. A wait ends when the h
 
     echo '1ms clerk' | tmp/two-kernels examples/yard.script - --until 20ms --trace
 
-The exit code is 0 if every deadline was met, 1 if one was missed, 2 for bad input and 3 if the report couldn't be written.
+The exit code is 0 if every deadline was met, 1 if one was missed, 2 for bad input and 3 if the report couldn't be written. If its reader goes away, as after `| head`, the command ends quietly with 141.
 
 ## Input
 A time is a number and a unit (`ns`, `us`, `ms` or `s`), such as `1.5ms`. `#` begins a comment. Lines end with LF or CR LF, and a CR in the middle of one is refused. An events file has a line `TIME INTERRUPT` for each event, in order of time.
@@ -69,7 +69,7 @@ A task crosses to the other kernel when its next step needs that. The processor 
 ## What's proved, and what's only tested
 These are proved for each step of the machine, for every script and every state (the claims are in src/machine.stet and the modules under it):
 - If an urgent event is waiting and no urgent handler is running, one starts as soon as that instant's events have all arrived. It then has the processor until it's done, masked or not.
-- An event that has no urgent handler is passed on in no time, and never waits for the next event to arrive once its turn has come.
+- An event that has no urgent handler is passed on as soon as its turn comes, and in no time.
 - No ordinary handler or task gets any further while the urgent kernel has an event or a job. No ordinary task does while an event waits unmasked or is being replayed, or while another task has masked.
 - No ordinary handler starts under the mask.
 - Within a kernel, waiting events are served in the order that their interrupts are declared, and tasks by priority, unless one has masked.
@@ -86,7 +86,7 @@ These are proved for a whole run, through the code that the command calls (src/m
 
 The queue that holds arrival times is also proved to give back just the times that were put in it, in order (src/arrivals.stet). How little memory it takes is only tested.
 
-The proofs begin with a script that has been read and an event that's given to the machine. They end at those counts and at the call that prints, and they say nothing of a run that panics or never ends. So the rest is only tested: reading scripts and events, timers, `--until`, ties between equal priorities, waits, responses and the other figures, the words of each line and the tables' layout, the exit code, and that a run ends without a panic.
+The proofs begin with a script that has been read and an event that's given to the machine. They end at those counts and at the call that prints, and they say nothing of a run that panics or never ends. So the rest is only tested: reading scripts and events, timers, `--until`, ties between equal priorities, waits, responses and the other figures, the words of each line and the tables' layout, the exit code, and that a run ends without a panic. Two rules rest on the reading of scripts, which refuses any that would break them, and so they're only tested too: an ordinary task never enters the urgent kernel, and a task unmasks before it leaves the ordinary one or ends.
 
 On random scripts with timers and `--until`, of up to 144 interrupts and 144 tasks, the command is compared with a plain model that goes a nanosecond at a time. That covers every line with and without `--trace`, every cell of the summary, and the exit code. Other tests take the ordinary work away, and check that no urgent handler's times change, and that if no task strays, no urgent job's do. At run time, each handler and job is checked to have an arrival time behind it.
 
