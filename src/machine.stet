@@ -50,8 +50,9 @@ pub type Machine {
   }
   // Each event that's done has given each of its tasks a job, which is owed or finished.
   claim every id, task in @script.tasks {
-    @history.count_of(:handled(task.home, task.line))
-      == @jobs(id) + @history.count_of(:finished(id))
+    if task.source is :interrupt(line) {
+      @history.count_of(:handled(task.home, line)) == @jobs(id) + @history.count_of(:finished(id))
+    }
   }
 
 pub fn Machine.new(take script: Script) -> Machine {
@@ -284,7 +285,7 @@ fn Machine.step(edit self, limit: Nanos) -> Outcome {
   claim every id, task in @script.tasks {
     @jobs(id)
       == (old self).jobs(id)
-        + Int(result == :noticed(:handled(task.home, task.line)))
+        + Int(result is :noticed(:handled(kernel, line)) and task.is_on(kernel, line))
         - Int(result == :noticed(:finished(id)))
   }
 
@@ -404,7 +405,9 @@ pub spec fn is_complete(script: Script, history: [Notice]) -> Bool {
   }
 
   are_events_done and every id, task in script.tasks {
-    history.count_of(:finished(id)) == history.count_of(:handled(task.home, task.line))
+    if task.source is :interrupt(line) {
+      history.count_of(:finished(id)) == history.count_of(:handled(task.home, line))
+    }
   }
 }
 

@@ -15,7 +15,7 @@ import ./tally { Tally }
 
 // Simulates a real-time kernel that runs ahead of an ordinary one on the same processor.
 data Options {
-  script: cli.File,         // the interrupts, services and tasks
+  script: cli.File,         // the interrupts, queues, services and tasks
   events: cli.FileOrDash?,  // lines such as "1.5ms wheel", or - for standard input
   until: Time?,             // when events and timers stop, if not at the last event
   trace: Bool,              // also print each event, handler, mask and job

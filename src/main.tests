@@ -164,7 +164,7 @@ test "bad input is refused, with no summary" with scenarios {
       == refusal("--until must be a time such as 40us or 1.5s (see --help)")
     expect run_command(each("x events", "yard x")) == refusal("\"x\": no such file or folder")
     expect run_command("events events")
-      == refusal("events, line 2: expected interrupt, service or task, and then a name")
+      == refusal("events, line 2: expected interrupt, queue, service or task, and then a name")
     expect run_command("yard yard") == refusal("yard, line 3: expected TIME INTERRUPT")
     expect run_command("yard -", input: "1ms axle")
       == refusal("standard input, line 1: the script has no interrupt axle")

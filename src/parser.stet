@@ -1,8 +1,7 @@
 // Reads a script. README.md describes the format.
-import ./backlog { Line }
 import ./kernel { Kernel, PerKernel }
 import ./nanos { Nanos }
-import ./script { Action, Interrupt, Script, Step, Task, Timer }
+import ./script { Action, Capacity, Interrupt, Queue, Script, Source, Step, Task, Timer }
 
 pub data InvalidLine { number: Int, message: Text }
 
@@ -11,11 +10,14 @@ type Mistake { message: Text }
 
 type Parser {
   interrupts: List<Interrupt> = [],
-  lines: Map<Text, Line> = Map(),
+  queues: List<DeclaredQueue> = [],
+  sources: Map<Text, Source> = Map(),
   services: Map<Text, (Kernel, Nanos)> = Map(),
   tasks: Map<Text, Task> = Map(),
   open: OpenTask? = none,
 }
+
+type DeclaredQueue { queue: Queue, line_number: Int, has_reader: Bool = false }
 
 // A task whose `end` hasn't been read yet.
 type OpenTask { task: Task, line_number: Int, is_masked: Bool = false }
@@ -35,7 +37,14 @@ pub fn parse(text: Str) -> Script fails InvalidLine {
     fail InvalidLine { number: open.line_number, message: "task {open.task.name} has no end" }
   }
 
-  Script(parser.interrupts, parser.tasks.values())
+  if parser.queues.first_where(declared => not declared.has_reader) is some(unread) {
+    fail InvalidLine {
+      number: unread.line_number,
+      message: "queue {unread.queue.name} has no reader",
+    }
+  }
+
+  Script(parser.interrupts, parser.queues.map(declared => declared.queue), parser.tasks.values())
 }
 
 // CR alone doesn't end a line, so a comment before it would silently hide the lines after it.
@@ -52,21 +61,22 @@ fn Parser.read_line(edit self, words: [Str], line_number: Int) {
   if @open.take() is some(open) { return @read_step(open, words, line_number) }
   match words {
     ["interrupt", name, ..] => @read_interrupt(name, words[2..])
+    ["queue", name, ..] => @read_queue(name, words[2..], line_number)
     ["service", name, ..] => @read_service(name, words[2..])
     ["task", name, ..] => @open = OpenTask { task: @read_task(name, words[2..]), line_number }
-    else => fail Mistake { message: "expected interrupt, service or task, and then a name" }
+    else => fail Mistake { message: "expected interrupt, queue, service or task, and then a name" }
   }
 }
 
 fn Parser.read_interrupt(edit self, name: Str, words: [Str]) {
-  check_name(name, is_taken: @lines.has(name))
+  check_name(name, is_taken: @sources.has(name))
   settings = read_settings(words, ["urgent", "ordinary", "every", "from"])
   handler_time = PerKernel { urgent: settings.time("urgent"), ordinary: settings.time("ordinary") }
   if handler_time.urgent is none and handler_time.ordinary is none {
     fail Mistake { message: "an interrupt needs an urgent handler, an ordinary one or both" }
   }
 
-  @lines[name] = @interrupts.size
+  @sources[name] = :interrupt(@interrupts.size)
   @interrupts.push(Interrupt { name, handler_time, timer: read_timer(settings) })
 }
 
@@ -81,25 +91,60 @@ fn read_timer(settings: Settings) -> Timer? {
   Timer { first: first else 0, period }
 }
 
+fn Parser.read_queue(edit self, name: Str, words: [Str], line_number: Int) {
+  check_name(name, is_taken: @sources.has(name))
+  (digits, overwrites) = match words {
+    ["holds", digits] => (digits, false)
+    ["holds", digits, "overwrite"] => (digits, true)
+    else => fail Mistake { message: "expected queue {name} holds N [overwrite]" }
+  }
+
+  some(holds) = read_capacity(digits) else fail Mistake {
+    message: "{name} has to hold a whole number of messages, from 1 to {Int.max_value()}",
+  }
+
+  @sources[name] = :queue(@queues.size)
+  @queues.push(DeclaredQueue { queue: Queue { name, holds, overwrites }, line_number })
+}
+
+fn read_capacity(word: Str) -> Capacity? { Capacity.of(try word.parse_digits(10)) }
+
 fn Parser.read_service(edit self, name: Str, words: [Str]) {
   check_name(name, is_taken: @services.has(name))
   [kernel, time] = words else fail Mistake { message: "expected service NAME KERNEL TIME" }
   @services[name] = (read_kernel(kernel), read_time(time))
 }
 
-fn Parser.read_task(self, name: Str, words: [Str]) -> Task {
+fn Parser.read_task(edit self, name: Str, words: [Str]) -> Task {
   check_name(name, is_taken: @tasks.has(name))
   home = read_kernel(words.first() else "")
   settings = read_settings(words[1..], ["on", "priority", "deadline"])
-  source = settings.values.get("on") else fail Mistake { message: "a task needs on INTERRUPT" }
-  line = @lines.get(source) else fail Mistake { message: "no interrupt {source} is declared above" }
-  if @interrupts[line].handler_time.of(home) is none {
-    fail Mistake { message: "{source} has no {home.name} handler to wake this task" }
-  }
-
+  source_name = settings.values.get("on")
+    else fail Mistake { message: "a task needs on INTERRUPT or on QUEUE" }
+  source = @attach(source_name, home)
   priority = (settings.values.get("priority") else "0").parse_digits(10)
     else fail Mistake { message: "a priority is a whole number, 0 or more" }
-  Task { name, home, line, priority, deadline: settings.time("deadline") }
+  Task { name, home, source, priority, deadline: settings.time("deadline") }
+}
+
+// Finds what's to wake a new task. If that's a queue, the task becomes its reader.
+fn Parser.attach(edit self, name: Str, home: Kernel) -> Source {
+  source = @sources.get(name)
+    else fail Mistake { message: "no interrupt or queue {name} is declared above" }
+  match source {
+    :interrupt(line) => if @interrupts[line].handler_time.of(home) is none {
+      fail Mistake { message: "{name} has no {home.name} handler to wake this task" }
+    }
+    :queue(queue) => {
+      if @queues[queue].has_reader {
+        fail Mistake { message: "queue {name} already has a reader" }
+      }
+
+      @queues[queue].has_reader = true
+    }
+  }
+
+  source
 }
 
 fn Parser.read_step(edit self, take open: OpenTask, words: [Str], line_number: Int) {

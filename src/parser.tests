@@ -16,8 +16,16 @@ test "interrupts and a task" {
     Step { action: :service(:ordinary, 2_000_000), call: "call log", line_number: 7 },
     Step { action: :end, call: "end", line_number: 8 },
   ]
-  expect script.tasks
-    == [Task { name: "t", home: :urgent, line: 0, priority: 0, deadline: 1_000_000, steps }]
+  expect script.tasks == [
+    Task {
+      name: "t",
+      home: :urgent,
+      source: :interrupt(0),
+      priority: 0,
+      deadline: 1_000_000,
+      steps,
+    },
+  ]
 }
 
 test "tasks are ordered by priority, and then as they're declared" {
@@ -37,6 +45,23 @@ test "tasks are ordered by priority, and then as they're declared" {
   expect script.interrupts[1].wakes.ordinary == [0, 1, 3]
 }
 
+test "a queue knows its reader, wherever priority puts it, and may share a service's name" {
+  script = parse(
+    declarations + """
+      queue log holds 1
+      queue speed holds 9223372036854775807 overwrite
+      task log ordinary on log
+      end
+      task display urgent on speed priority 1
+      end
+      """
+  )
+  expect script.queues == [
+    Queue { name: "log", holds: 1, overwrites: false, reader: 1 },
+    Queue { name: "speed", holds: Int.max_value(), overwrites: true, reader: 0 },
+  ]
+}
+
 // The mistake has to be on the last of the lines.
 fn expect_refused(lines: Str, message: Str) {
   number = 4 + lines.lines().size
@@ -44,7 +69,7 @@ fn expect_refused(lines: Str, message: Str) {
 }
 
 test "mistakes in declarations" {
-  expect_refused("compute 1ms", "expected interrupt, service or task, and then a name")
+  expect_refused("compute 1ms", "expected interrupt, queue, service or task, and then a name")
   expect_refused("interrupt wheel urgent 1us", "wheel is already declared")
   expect_refused("interrupt a/b urgent 1us", "a name has only ASCII letters, digits, _, - and .")
   expect_refused("interrupt a", "an interrupt needs an urgent handler, an ordinary one or both")
@@ -57,12 +82,31 @@ test "mistakes in declarations" {
   expect_refused("service log urgent 1s", "log is already declared")
   expect_refused("service a 1s", "expected service NAME KERNEL TIME")
   expect_refused("task t", "expected urgent or ordinary after the name")
-  expect_refused("task t urgent", "a task needs on INTERRUPT")
-  expect_refused("task t urgent on axle", "no interrupt axle is declared above")
+  expect_refused("task t urgent", "a task needs on INTERRUPT or on QUEUE")
+  expect_refused("task t urgent on axle", "no interrupt or queue axle is declared above")
   expect_refused("task t urgent on tick", "tick has no urgent handler to wake this task")
   expect_refused("task t urgent on wheel priority -1", "a priority is a whole number, 0 or more")
   expect_refused("task t urgent on wheel", "task t has no end")
   expect_refused("task t urgent on wheel\nend\ntask t urgent on wheel", "t is already declared")
+}
+
+test "mistakes in queues and their readers" {
+  expect_refused(
+    "queue q holds " + each("0", "-1", "+1", "1.5", "2ms", "overwrite", "9223372036854775808"),
+    "q has to hold a whole number of messages, from 1 to 9223372036854775807",
+  )
+  expect_refused(
+    "queue q " + each("", "2", "holds", "holds 2 drop", "overwrite holds 2", "holds 2 overwrite 1"),
+    "expected queue q holds N [overwrite]",
+  )
+  expect_refused("queue wheel holds 1", "wheel is already declared")
+  expect_refused("queue q holds 1\nqueue q holds 1", "q is already declared")
+  expect_refused("queue q holds 1\ninterrupt q urgent 1us", "q is already declared")
+  expect_refused("task t urgent on wheel\nend\nqueue q holds 1", "queue q has no reader")
+  expect_refused(
+    "queue q holds 1\ntask a urgent on q\nend\ntask b ordinary on q",
+    "queue q already has a reader",
+  )
 }
 
 test "mistakes in steps" {

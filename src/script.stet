@@ -1,4 +1,4 @@
-// What a script describes: a computer's interrupts, and the tasks that they wake.
+// What a script describes: a computer's interrupts and queues, and the tasks that they wake.
 import ./backlog { Line }
 import ./kernel { Kernel, PerKernel }
 import ./nanos { Nanos }
@@ -6,8 +6,15 @@ import ./nanos { Nanos }
 // A task's position in `Script.tasks`. Lower ones run first.
 pub type TaskId = Size
 
+// A queue's position in `Script.queues`.
+pub type QueueId = Size
+
 // An interrupt's position in `interrupts` is its line.
-pub type Script { pub readonly interrupts: List<Interrupt>, pub readonly tasks: List<Task> }
+pub type Script {
+  pub readonly interrupts: List<Interrupt>,
+  pub readonly queues: List<Queue>,
+  pub readonly tasks: List<Task>,
+} where has_one_reader_each(queues, tasks)
   // A handler wakes each task that's declared on its interrupt and in its kernel once, and no
   // other.
   claim every line in 0..@interrupts.size, kernel: Kernel, id: TaskId {
@@ -15,8 +22,24 @@ pub type Script { pub readonly interrupts: List<Interrupt>, pub readonly tasks: 
       == Int(id < @tasks.size and @tasks[id].is_on(kernel, line))
   }
 
-// Puts the tasks in the order in which they run, and tells each interrupt which ones it wakes.
-pub fn Script.new(take interrupts: List<Interrupt>, take tasks: List<Task>) -> Script {
+// A queue's `reader` is declared on it, and no other task is.
+fn has_one_reader_each(queues: [Queue], tasks: [Task]) -> Bool {
+  are_readers_on_them = every id, queue in queues {
+    queue.reader < tasks.size and tasks[queue.reader].source == :queue(id)
+  }
+
+  are_readers_on_them and every id, task in tasks {
+    task.source is not :queue(queue) or queues.get(queue)?.reader == id
+  }
+}
+
+// Puts the tasks in the order in which they run, and tells each interrupt and queue which ones it
+// wakes.
+pub fn Script.new(
+  take interrupts: List<Interrupt>,
+  take queues: List<Queue>,
+  take tasks: List<Task>,
+) -> Script {
   claim is_permutation(result.tasks, old tasks)
   claim every id in 1..result.tasks.size {
     result.tasks[id - 1].priority >= result.tasks[id].priority
@@ -30,10 +53,13 @@ pub fn Script.new(take interrupts: List<Interrupt>, take tasks: List<Task>) -> S
         == Int(other < id and tasks[other].is_on(kernel, line))
     }
 
-    interrupts[task.line].wakes.of(task.home).push(TaskId(id))
+    match task.source {
+      :interrupt(line) => interrupts[line].wakes.of(task.home).push(TaskId(id))
+      :queue(queue) => queues[queue].reader = id
+    }
   }
 
-  Script { interrupts, tasks }
+  Script { interrupts, queues, tasks }
 }
 
 pub spec fn Script.has_ordinary_handler(self, line: Line) -> Bool {
@@ -49,18 +75,25 @@ pub data Interrupt {
 
 pub data Timer { first: Nanos, period: Nanos } where period > 0
 
-// A task runs its steps once for each event on its line. Such a run is a job.
+// How many messages may wait in a queue.
+pub type Capacity = Int where it >= 1
+
+pub data Queue { name: Text, holds: Capacity, overwrites: Bool, reader: TaskId = 0 }
+
+pub type Source = interrupt(Line) | queue(QueueId)
+
+// A task runs its steps once for each event or message from its source. Such a run is a job.
 pub data Task {
   name: Text,
   home: Kernel,
-  line: Line,
+  source: Source,
   priority: Int,
   deadline: Nanos?,
   steps: List<Step> = [],  // The last one is an `end`, and no other is.
 }
 
 pub spec fn Task.is_on(self, kernel: Kernel, line: Int) -> Bool {
-  @home == kernel and @line == line
+  @home == kernel and @source is :interrupt(own) and own == line
 }
 
 // `call` is how a report names the step.
