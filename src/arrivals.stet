@@ -33,6 +33,13 @@ pub fn Arrivals.push(edit self, time: Nanos) {
   @series.push_back(Series { first: time })
 }
 
+// Returns the time that was pushed first.
+pub fn Arrivals.first(self) -> Nanos? {
+  claim result == @times().first()
+
+  @series.first()?.first
+}
+
 // Removes and returns the time that was pushed first.
 pub fn Arrivals.pop(edit self) -> Nanos? {
   claim (result is none) == (old self).times().is_empty()

@@ -12,7 +12,7 @@ test "it's the same as a plain queue" (calls: List<Gap?>) {
       expect queue.pop() == plain.pop_front()
     }
 
-    expect queue.size == plain.size
+    expect queue.size == plain.size and queue.first() == plain.first()
   }
 
   for time in plain { expect queue.pop() == time }

@@ -5,7 +5,7 @@ import ./kernel { Kernel, PerKernel }
 import ./nanos { Nanos }
 import ./pipeline { Pipeline }
 import ./scheduler { Scheduler }
-import ./script { Action, Script, TaskId }
+import ./script { Action, Fate, QueueId, Script, TaskId }
 
 pub type Notice =
   | arrived(Line)
@@ -14,6 +14,8 @@ pub type Notice =
   | masked(TaskId)
   | unmasked(TaskId)
   | crossed(task: TaskId, to: Kernel, step: Size)
+  | sent(task: TaskId, step: Size, queue: QueueId, fate: Fate)
+  | read(QueueId)     // Its reader took the oldest message.
   | finished(TaskId)  // a job
 
 // Notices in the order that they were given. Only proofs have it, so it's never built at run time.
@@ -25,10 +27,14 @@ pub data OutOfTime {}
 // How far a task is through its job. `spent` is the processor time that its step has had.
 data Position { step: Size = 0, spent: Nanos = 0 }
 
+// What's in a queue. The message that's being read, by a job that's under way, isn't waiting.
+pub data Mailbox { waiting: Size = 0, is_being_read: Bool = false }
+
 pub type Machine {
   pub readonly script: Script,
   pub readonly now: Nanos = 0,
   pub readonly pipeline: Pipeline,
+  pub readonly mailboxes: List<Mailbox>,
   scheduler: Scheduler,
   positions: List<Position>,
   handler_spent: PerKernel<Nanos> = PerKernel { urgent: 0, ordinary: 0 },
@@ -61,6 +67,7 @@ pub fn Machine.new(take script: Script) -> Machine {
 
   Machine {
     pipeline: Pipeline(script.interrupts.size),
+    mailboxes: List.filled(script.queues.size, Mailbox {}),
     scheduler: Scheduler(script.tasks.map(task => task.home)),
     positions: List.filled(script.tasks.size, Position {}),
     script,
@@ -280,12 +287,13 @@ fn Machine.step(edit self, limit: Nanos) -> Outcome {
         + Int(result == :noticed(:handled(:urgent, line)) and @script.has_ordinary_handler(line))
   }
 
-  // A handler that ends gives each task that's declared on it exactly one job. A task gets no
-  // other, and loses one only by finishing it.
+  // A handler that ends gives each task that's declared on it exactly one job, and so does a
+  // message that finds room in its queue. A task gets no other, and loses one only by finishing it.
   claim every id, task in @script.tasks {
     @jobs(id)
       == (old self).jobs(id)
         + Int(result is :noticed(:handled(kernel, line)) and task.is_on(kernel, line))
+        + Int(result is :noticed(:sent(_, _, queue, :queued)) and task.source == :queue(queue))
         - Int(result == :noticed(:finished(id)))
   }
 
@@ -338,6 +346,12 @@ fn Machine.step_handler(edit self, kernel: Kernel, line: Line, limit: Nanos) -> 
 }
 
 fn Machine.step_task(edit self, task: TaskId, limit: Nanos) -> Outcome {
+  source = @script.tasks[task].source
+  if source is :queue(queue) and not @mailboxes[queue].is_being_read {
+    @mailboxes[queue] = Mailbox { waiting: @mailboxes[queue].waiting - 1, is_being_read: true }
+    return note(edit @history, :read(queue))
+  }
+
   edit position = @positions[task]
   action = @script.tasks[task].steps[position.step].action
 
@@ -353,6 +367,16 @@ fn Machine.step_task(edit self, task: TaskId, limit: Nanos) -> Outcome {
       position.step += 1
       :worked
     }
+    :send(queue) => {
+      position.step += 1
+      fate = @script.queues[queue].fate(@mailboxes[queue].waiting)
+      if fate is :queued {
+        @mailboxes[queue].waiting += 1
+        @scheduler.add_job(@script.queues[queue].reader)
+      }
+
+      note(edit @history, :sent(task, position.step - 1, queue, fate))
+    }
     :mask => {
       position.step += 1
       @masked_by = task
@@ -367,6 +391,7 @@ fn Machine.step_task(edit self, task: TaskId, limit: Nanos) -> Outcome {
     }
     :end => {
       position.step = 0
+      if source is :queue(queue) { @mailboxes[queue].is_being_read = false }
       @scheduler.finish_job(task)
       note(edit @history, :finished(task))
     }
@@ -436,9 +461,17 @@ spec fn Machine.jobs(self, task: TaskId) -> Int { @scheduler.members.get(task)?.
 
 spec fn Machine.kernel_of(self, task: TaskId) -> Kernel? { @scheduler.members.get(task)?.kernel }
 
-// Since `before`, a task has had no time, taken no step, not crossed and finished no job.
+// The queue from which a task has to take a message before it can go on.
+spec fn Machine.next_read(self, task: TaskId) -> QueueId? {
+  :queue(queue) = (try @script.tasks.get(task)).source else return none
+  if (try @mailboxes.get(queue)).is_being_read { none } else { queue }
+}
+
+// Since `before`, a task has had no time, taken no step or message, not crossed and finished no
+// job.
 spec fn Machine.stood_still(self, before: Machine, task: TaskId) -> Bool {
   @positions.get(task) == before.positions.get(task)
+    and @next_read(task) == before.next_read(task)
     and @kernel_of(task) == before.kernel_of(task)
     and @jobs(task) >= before.jobs(task)
 }
@@ -467,6 +500,8 @@ spec fn Machine.only_task_ran(self, before: Machine, task: TaskId, outcome: Outc
   is_its_outcome = match outcome {
     :paused | :worked => true
     :noticed(:masked(id) | :unmasked(id) | :crossed(id, _, _) | :finished(id)) => id == task
+    :noticed(:sent(id, _, _, _)) => id == task
+    :noticed(:read(queue)) => before.next_read(task) == queue
     :noticed(:arrived(_) | :started(_, _) | :handled(_, _)) => false
   }
 
@@ -494,7 +529,7 @@ spec fn Machine.action(self, task: TaskId) -> Action? {
 spec fn Machine.needs(self, task: TaskId) -> Kernel? {
   declared = try @script.tasks.get(task)
   match try @action(task) {
-    :compute(_) => none
+    :compute(_) | :send(_) => none
     :service(kernel, _) => kernel
     :mask | :unmask => Kernel.ordinary
     :end => declared.home
@@ -523,8 +558,15 @@ spec fn Machine.task_followed_its_script(
   outcome: Outcome,
 ) -> Bool {
   (some(from), some(to)) = (before.positions.get(task), @positions.get(task)) else return false
-  action = before.action(task) else return false
   elapsed = @now - before.now
+  if before.next_read(task) is some(queue) {
+    return outcome == :noticed(:read(queue))
+      and @next_read(task) is none
+      and to == from
+      and elapsed == 0
+  }
+
+  action = before.action(task) else return false
   match (action, outcome) {
     (_, :noticed(:crossed(_, _, _))) => to == from and elapsed == 0
     (:compute(time) | :service(_, time), :paused) =>
@@ -533,6 +575,11 @@ spec fn Machine.task_followed_its_script(
       to.step == from.step + 1 and to.spent == 0 and from.spent + elapsed == time
     (:mask, :noticed(:masked(_))) | (:unmask, :noticed(:unmasked(_))) =>
       to.step == from.step + 1 and to.spent == from.spent and elapsed == 0
+    (:send(queue), :noticed(:sent(_, step, target, _))) => step == from.step
+      and target == queue
+      and to.step == from.step + 1
+      and to.spent == from.spent
+      and elapsed == 0
     (:end, :noticed(:finished(_))) => to.step == 0 and to.spent == from.spent and elapsed == 0
     else => false
   }

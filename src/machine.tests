@@ -88,6 +88,40 @@ test "events that arrive together are served by line, whichever is listed first"
   expect times_of(:started(:urgent, 1), notices) == [7]
 }
 
+test "a send goes through under a mask, and a message's place is free once it's taken" {
+  script = office + """
+    queue notes holds 1
+    task brake urgent on wheel priority 2
+      send notes
+    end
+    task logger ordinary on notes priority 1
+      call log
+    end
+    """
+  notices = timeline(script, [(0, key), (10, wheel), (20, wheel), (108, wheel)])
+  expect times_of(:sent(0, 0, 0, :queued), notices) == [12, 110]
+  expect times_of(:sent(0, 0, 0, :dropped), notices) == [22]
+  expect times_of(:finished(0), notices) == [12, 22, 110]
+  expect times_of(:read(0), notices) == [105, 114]
+}
+
+test "an urgent reader preempts a sender that has strayed and masked" {
+  script = office + """
+    queue orders holds 1
+    task rogue urgent on wheel priority 2
+      mask
+      send orders
+      unmask
+    end
+    task switch urgent on orders priority 1
+      call grip
+    end
+    """
+  notices = timeline(script, [(0, wheel)])
+  expect times_of(:read(0), notices) == [2]
+  expect times_of(:finished(1), notices) == [7] and times_of(:unmasked(0), notices) == [7]
+}
+
 test "work that would run past the largest time fails" {
   script = "interrupt a urgent 10ns"
   expect times_of(:handled(:urgent, 0), timeline(script, [(Int.max_value() - 10, 0)]))
@@ -116,6 +150,8 @@ fn describe(script: Script, notice: Notice) -> Text {
     :unmasked(task) => "{script.tasks[task].name} unmasked"
     :crossed(task, to, step) =>
       "{script.tasks[task].name} crossed to {to.name} for {script.tasks[task].steps[step].call}"
+    :sent(task, _, queue, fate) => "{script.tasks[task].name} sent to q{queue}: {fate.name}"
+    :read(queue) => "q{queue} was read"
     :finished(task) => "{script.tasks[task].name} finished"
   }
 }

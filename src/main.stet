@@ -18,7 +18,7 @@ data Options {
   script: cli.File,         // the interrupts, queues, services and tasks
   events: cli.FileOrDash?,  // lines such as "1.5ms wheel", or - for standard input
   until: Time?,             // when events and timers stop, if not at the last event
-  trace: Bool,              // also print each event, handler, mask and job
+  trace: Bool,              // also print each event, handler, mask, message and job
 } where events is not none or until is not none, "give EVENTS, --until or both"
 
 Options is cli.Cli {

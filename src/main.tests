@@ -96,6 +96,49 @@ test "a trace" with scenarios {
   })
 }
 
+test "a response counts from its own event, through a chain that overwrites" with scenarios {
+  with_tool(() => {
+    write_file(
+      "chain",
+      """
+        interrupt key urgent 1ns
+        queue first holds 1 overwrite
+        queue second holds 1
+        task press urgent on key
+          send first
+        end
+        task relay ordinary on first
+          compute 20ns
+          send second
+          send second
+        end
+        task show ordinary on second
+        end
+        """,
+    )
+    output = run_command("chain - --trace", input: "0ns key\n5ns key\n10ns key").stdout
+    expect output.cut_text("\n\n").0.lines().filter(line => not line.contains("key")).join("\n")
+      == """
+        0.000000001s  press sent to first: 1 waiting
+        0.000000001s  press finished, after 1ns
+        0.000000001s  relay read from first, after 0ns
+        0.000000006s  press sent to first: 1 waiting
+        0.000000006s  press finished, after 1ns
+        0.000000011s  press overwrote the oldest message in first
+        0.000000011s  press finished, after 1ns
+        0.000000023s  relay sent to second: 1 waiting
+        0.000000023s  relay dropped a message: second was full (line 10)
+        0.000000023s  relay finished, after 23ns
+        0.000000023s  relay read from first, after 12ns
+        0.000000043s  relay dropped a message: second was full (line 9)
+        0.000000043s  relay dropped a message: second was full (line 10)
+        0.000000043s  relay finished, after 33ns
+        0.000000043s  show read from second, after 20ns
+        0.000000043s  show finished, after 43ns
+        """
+  })
+}
+
 fn Yard.run_command(self, is_tracing: Bool = false) -> CommandResult {
   write_file("random", @script())
   until = @until.map(time => " --until {time}ns") else ""

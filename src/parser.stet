@@ -163,10 +163,17 @@ fn Parser.read_action(self, words: [Str]) -> Action {
         else fail Mistake { message: "no service {name} is declared above" }
       :service(kernel, time)
     }
+    ["send", name] => {
+      some(:queue(queue)) = @sources.get(name)
+        else fail Mistake { message: "no queue {name} is declared above" }
+      :send(queue)
+    }
     ["mask"] => :mask
     ["unmask"] => :unmask
     ["end"] => :end
-    else => fail Mistake { message: "expected compute TIME, call SERVICE, mask, unmask or end" }
+    else => fail Mistake {
+      message: "expected compute TIME, call SERVICE, send QUEUE, mask, unmask or end",
+    }
   }
 }
 

@@ -111,8 +111,13 @@ test "mistakes in queues and their readers" {
 
 test "mistakes in steps" {
   task = "task t urgent on wheel\n"
-  expect_refused(task + "jump", "expected compute TIME, call SERVICE, mask, unmask or end")
+  expect_refused(
+    task + "jump",
+    "expected compute TIME, call SERVICE, send QUEUE, mask, unmask or end",
+  )
   expect_refused(task + "call print", "no service print is declared above")
+  expect_refused(task + "send notes", "no queue notes is declared above")
+  expect_refused(task + "send wheel", "no queue wheel is declared above")
   expect_refused(task + "unmask", "this task hasn't masked")
   expect_refused(task + "mask\nmask", "this task has already masked")
   expect_refused(task + "mask\nend", "unmask before the end")

@@ -7,8 +7,8 @@ import ./nanos { Nanos }
 import ./script { Script }
 import ./tally { Tally, Times }
 
-// Returns a line for a crossing or a missed deadline. `elapsed` is what the tally gave for the
-// notice.
+// Returns a line for a crossing, a dropped message or a missed deadline. `elapsed` is what the
+// tally gave for the notice.
 pub fn incident(machine: Machine, notice: Notice, elapsed: Nanos) -> Text? {
   claim if notice is :crossed(_, _, _) { result is not none }
 
@@ -19,6 +19,11 @@ pub fn incident(machine: Machine, notice: Notice, elapsed: Nanos) -> Text? {
       move = if to == task.home { "returned to" } else { "strayed into" }
       "{task.name} {move} the {to.name} kernel: {step.call} (line {step.line_number})"
     }
+    :sent(id, at, queue, :dropped) => {
+      task = machine.script.tasks[id]
+      reason = "{machine.script.queues[queue].name} was full"
+      "{task.name} dropped a message: {reason} (line {task.steps[at].line_number})"
+    }
     :finished(id) if tally.is_late(machine.script.tasks[id], elapsed) => {
       task = machine.script.tasks[id]
       "{task.name} missed its deadline of {nanos.text(try task.deadline)}: it took {nanos.text(elapsed)}"
@@ -27,10 +32,11 @@ pub fn incident(machine: Machine, notice: Notice, elapsed: Nanos) -> Text? {
   }
 }
 
-// Returns the line that a trace adds to any incident. There's none for a crossing, or where the
-// urgent kernel only passes an event straight on.
+// Returns the line that a trace adds to any incident. There's none for a crossing or a drop, or
+// where the urgent kernel only passes an event straight on.
 pub fn detail(machine: Machine, notice: Notice, elapsed: Nanos) -> Text? {
   (interrupts, tasks) = (machine.script.interrupts[..], machine.script.tasks[..])
+  queues = machine.script.queues[..]
   match notice {
     :arrived(line) => "{interrupts[line].name} arrived"
     :started(kernel, line) if interrupts[line].handler_time.of(kernel) is not none =>
@@ -39,9 +45,17 @@ pub fn detail(machine: Machine, notice: Notice, elapsed: Nanos) -> Text? {
       "{interrupts[line].name} was deferred: {waiting(machine, line)} waiting"
     :handled(kernel, line) if interrupts[line].handler_time.of(kernel) is not none =>
       "{interrupts[line].name}'s {kernel.name} handler ended"
-    :started(_, _) | :handled(_, _) | :crossed(_, _, _) => none
+    :started(_, _) | :handled(_, _) | :crossed(_, _, _) | :sent(_, _, _, :dropped) => none
     :masked(task) => "{tasks[task].name} masked"
     :unmasked(task) => "{tasks[task].name} unmasked{replay_list(machine)}"
+    :sent(task, _, queue, :queued) =>
+      "{tasks[task].name} sent to {queues[queue].name}: {machine.mailboxes[queue].waiting} waiting"
+    :sent(task, _, queue, :overwrote) =>
+      "{tasks[task].name} overwrote the oldest message in {queues[queue].name}"
+    :read(queue) => {
+      reader = tasks[queues[queue].reader]
+      "{reader.name} read from {queues[queue].name}, after {nanos.text(elapsed)}"
+    }
     :finished(task) => "{tasks[task].name} finished, after {nanos.text(elapsed)}"
   }
 }

@@ -80,6 +80,13 @@ pub type Capacity = Int where it >= 1
 
 pub data Queue { name: Text, holds: Capacity, overwrites: Bool, reader: TaskId = 0 }
 
+// What a send does with its message. `overwrote` means that the oldest one made way for it.
+pub type Fate = queued | overwrote | dropped
+
+pub fn Queue.fate(self, waiting: Size) -> Fate {
+  if waiting < @holds { :queued } else if @overwrites { :overwrote } else { :dropped }
+}
+
 pub type Source = interrupt(Line) | queue(QueueId)
 
 // A task runs its steps once for each event or message from its source. Such a run is a job.
@@ -99,13 +106,13 @@ pub spec fn Task.is_on(self, kernel: Kernel, line: Int) -> Bool {
 // `call` is how a report names the step.
 pub data Step { action: Action, call: Text, line_number: Int }
 
-pub type Action = compute(Nanos) | service(Kernel, Nanos) | mask | unmask | end
+pub type Action = compute(Nanos) | service(Kernel, Nanos) | send(QueueId) | mask | unmask | end
 
 // Returns the kernel that a task has to be in for this action, or none if either will do. At its
 // end a task waits for its next event, which is a service of its home kernel.
 pub fn Action.kernel(self, home: Kernel) -> Kernel? {
   match self {
-    :compute(_) => none
+    :compute(_) | :send(_) => none
     :service(kernel, _) => kernel
     :mask | :unmask => Kernel.ordinary
     :end => home

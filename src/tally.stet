@@ -1,11 +1,13 @@
 // Times what the machine does. The kernels only count their events, so this keeps the arrival time
-// of each one that's still in the machine. Events on one line are served in the order they came.
+// of each one that's still in the machine. Events on one line are served in the order they came. It
+// does the same for the messages in each queue.
 import ./arrivals { Arrivals }
 import ./backlog { Line }
 import ./kernel { Kernel, PerKernel }
 import ./machine { History, Machine, Notice }
+import ./messages { Message, Messages }
 import ./nanos { Nanos }
-import ./script { Script, Task, TaskId }
+import ./script { Fate, QueueId, Script, Task, TaskId }
 
 // A summary of some lengths of time.
 pub type Times {
@@ -42,12 +44,15 @@ pub data TaskTally {
   responses: Times = Times {},  // from an event's arrival until its job ends
   missed: Size = 0,
   strays: Size = 0,
-  jobs: Arrivals = Arrivals(),
+  jobs: Arrivals = Arrivals(),  // A reader only has the one that's under way.
 }
+
+pub data QueueTally { waiting: Messages = Messages() }
 
 pub type Tally {
   pub readonly handlers: List<PerKernel<HandlerTally>>,
   pub readonly tasks: List<TaskTally>,
+  pub readonly queues: List<QueueTally>,
   being_handled: PerKernel<Nanos> = PerKernel { urgent: 0, ordinary: 0 },
   pub readonly heard: History = proof_only([]),
 }
@@ -72,11 +77,12 @@ pub fn Tally.new(script: Script) -> Tally {
   Tally {
     handlers: List.filled(script.interrupts.size, handler),
     tasks: List.filled(script.tasks.size, TaskTally {}),
+    queues: List.filled(script.queues.size, QueueTally {}),
   }
 }
 
 // Takes note of what has just happened. For a handler that starts or a job that ends, it returns
-// the time since the event arrived, and for anything else, 0.
+// the time since the event arrived, for a message that's read, its wait, and for anything else, 0.
 pub fn Tally.record(edit self, machine: Machine, notice: Notice) -> Nanos {
   claim @heard == old @heard + [notice]
   claim if (old self).has_exact_counts() { @has_exact_counts() }
@@ -87,6 +93,11 @@ pub fn Tally.record(edit self, machine: Machine, notice: Notice) -> Nanos {
     :started(kernel, line) => return @start_handler(kernel, line, machine.now)
     :handled(kernel, line) => @finish_handler(kernel, line, machine)
     :crossed(task, :ordinary, _) => @tasks[task].strays += 1
+    :sent(task, _, queue, fate) => {
+      origin = @tasks[task].jobs.first() else panic("a task only sends in a job")
+      @queues[queue].receive(Message { origin, sent_at: machine.now }, fate)
+    }
+    :read(queue) => return @read_message(queue, machine)
     :finished(task) => return @finish_job(task, machine)
     :crossed(_, :urgent, _) | :masked(_) | :unmasked(_) => {}
   }
@@ -116,6 +127,24 @@ fn Tally.finish_handler(edit self, kernel: Kernel, line: Line, machine: Machine)
   if kernel == :urgent and interrupt.handler_time.ordinary is not none {
     @handlers[line].ordinary.receive(arrival, is_deferred: machine.pipeline.is_masked)
   }
+}
+
+fn QueueTally.receive(edit self, message: Message, fate: Fate) {
+  match fate {
+    :queued => @waiting.push(message)
+    :overwrote => {
+      _ = @waiting.pop() else panic("only a full queue is overwritten")
+      @waiting.push(message)
+    }
+    :dropped => {}
+  }
+}
+
+fn Tally.read_message(edit self, id: QueueId, machine: Machine) -> Nanos {
+  edit queue = @queues[id]
+  message = queue.waiting.pop() else panic("only a message that's waiting is read")
+  @tasks[machine.script.queues[id].reader].jobs.push(message.origin)
+  machine.now - message.sent_at
 }
 
 fn Tally.finish_job(edit self, id: TaskId, machine: Machine) -> Nanos {
