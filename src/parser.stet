@@ -1,4 +1,5 @@
 // Reads a script. README.md describes the format.
+import graph { Graph }
 import ./kernel { Kernel, PerKernel }
 import ./nanos { Nanos }
 import ./script { Action, Capacity, Interrupt, Queue, Script, Source, Step, Task, Timer }
@@ -44,7 +45,42 @@ pub fn parse(text: Str) -> Script fails InvalidLine {
     }
   }
 
-  Script(parser.interrupts, parser.queues.map(declared => declared.queue), parser.tasks.values())
+  queues = parser.queues.map(declared => declared.queue)
+  result = Script(parser.interrupts, queues, parser.tasks.values())
+  check_sends(result)
+  result
+}
+
+// Refuses a send that would let ordinary work delay urgent work, or a run go on forever. This needs
+// the whole script, since a reader may be declared below its senders.
+fn check_sends(script: Script) {
+  loops = loop_numbers(script)
+  for task in script.tasks {
+    for step in task.steps {
+      :send(target) = step.action else continue
+      queue = script.queues[target]
+      if task.home == :ordinary and script.tasks[queue.reader].home == :urgent {
+        message = "an ordinary task can't send to {queue.name}, which has an urgent reader"
+        fail InvalidLine { number: step.line_number, message }
+      }
+
+      if task.source is :queue(own) and loops[own] is not none and loops[own] == loops[target] {
+        message = "queues can't form a loop, and a send to {queue.name} leads back to this task"
+        fail InvalidLine { number: step.line_number, message }
+      }
+    }
+  }
+}
+
+// Gives each queue that's in a loop a number, which it shares with the other queues in that loop.
+fn loop_numbers(script: Script) -> List<Int?> {
+  Graph
+    .of(script.queues, (edit targets, queue) => {
+      for step in script.tasks[queue.reader].steps {
+        if step.action is :send(target) { targets.add(target) }
+      }
+    })
+    .cycles()
 }
 
 // CR alone doesn't end a line, so a comment before it would silently hide the lines after it.

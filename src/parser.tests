@@ -128,8 +128,56 @@ test "mistakes in steps" {
   )
 }
 
+test "an ordinary task can't send to an urgent reader, whichever is declared first" {
+  sender = "task clerk ordinary on tick\nsend q\nend\n"
+  reader = "task route urgent on q\nend\n"
+  message = "an ordinary task can't send to q, which has an urgent reader"
+  start = declarations + "queue q holds 1\n"
+  expect parse(start + sender + reader) fails InvalidLine { number: 7, message }
+  expect parse(start + reader + sender) fails InvalidLine { number: 9, message }
+}
+
+type QueueNumber = Int where 0 <= it < 5
+
+// Whether a message in one queue could lead to one in another, by at most `hops` sends.
+fn leads(
+  sends: [(QueueNumber, QueueNumber)],
+  from: QueueNumber,
+  to: QueueNumber,
+  hops: Int,
+) -> Bool {
+  if from == to or hops == 0 { return from == to }
+  any next in 0..5 { sends.has((from, next)) and leads(sends, next, to, hops - 1) }
+}
+
+test "a loop of queues is refused at one of its sends, and nothing else is" (
+  sends: List<(QueueNumber, QueueNumber)>,
+) {
+  var lines = List.filled_by(5, queue => "queue q{queue} holds 1"), faults = List<InvalidLine>()
+  for queue in 0..5 {
+    lines.push("task t{queue} urgent on q{queue} priority {queue % 2}")
+    for (_, to) in sends.filter(((from, _)) => from == queue) {
+      lines.push("send q{to}")
+      message = "queues can't form a loop, and a send to q{to} leads back to this task"
+      if leads(sends, to, queue, hops: 4) {
+        faults.push(InvalidLine { number: lines.size, message })
+      }
+    }
+
+    lines.push("end")
+  }
+
+  _ = parse(lines.join("\n")) catch mistake {
+    expect faults.has(mistake)
+    return
+  }
+
+  expect faults.is_empty()
+}
+
 test "a damaged script is read or refused, and never crashes" (position: u16, byte: u8?) {
-  var text = copy (declarations + "task t urgent on wheel priority 3\nmask\nunmask\nend").bytes
+  tasks = "task t urgent on wheel priority 3\nmask\nsend q\nunmask\nend\ntask r ordinary on q\nend"
+  var text = copy (declarations + "queue q holds 2 overwrite\n" + tasks).bytes
   at = Int(position) % text.size
   if byte is some(new_byte) { text[at] = new_byte } else { text.truncate(at) }
   _ = parse(text.utf8_lossy()) catch mistake {
