@@ -109,7 +109,7 @@ fn Run.finish(edit self) {
   }
 }
 
-// Returns whether every deadline was met.
+// Returns whether every deadline was met, and no message was dropped.
 fn simulate_files(options: Options) -> Bool {
   // A summary is only of a whole run, in which every event and job was done exactly once.
   claim before report.summary(script, totals) {
@@ -127,15 +127,15 @@ fn simulate_files(options: Options) -> Bool {
 
   if run.observer.has_printed { Console.print("") }
   Console.print(report.summary(run.computer.script, run.observer.totals))
-  run.observer.totals.missed() == 0
+  run.observer.totals.missed() == 0 and run.observer.totals.dropped() == 0
 }
 
 fn main() -> u8 {
   options = cli.read<Options>("two-kernels") catch e { return cli.report(e) }
-  is_on_time = simulate_files(options) catch e {
+  is_clean = simulate_files(options) catch e {
     return io.report(2, "two-kernels: {system.unquoted_line(e.message)}")
   }
 
   if Stdout.flush() is :failed(_) { return io.report(3, "two-kernels: the report is incomplete") }
-  if is_on_time { 0 } else { 1 }
+  if is_clean { 0 } else { 1 }
 }

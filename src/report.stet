@@ -80,7 +80,11 @@ fn replay_list(machine: Machine) -> Text {
 pub fn summary(script: Script, totals: Tally) -> Text {
   missed = totals.missed().with_noun("missed deadline", "missed deadlines")
   strays = totals.tasks.sum(task => task.strays).with_noun("stray call", "stray calls")
-  "{handler_table(script, totals)}{task_table(script, totals)}{missed}, {strays}"
+  tables = handler_table(script, totals) + task_table(script, totals)
+  if script.queues.is_empty() { return "{tables}{missed}, {strays}" }
+
+  dropped = totals.dropped().with_noun("dropped message", "dropped messages")
+  "{tables}{queue_table(script, totals)}{missed}, {strays}, {dropped}"
 }
 
 fn handler_table(script: Script, totals: Tally) -> Text {
@@ -90,7 +94,7 @@ fn handler_table(script: Script, totals: Tally) -> Text {
       if interrupt.handler_time.of(kernel) is none { continue }
       handler = totals.handlers[line].of(kernel)
       counts = [handler.received, handler.waits.count, handler.deferred, handler.most_waiting]
-      rows.push(row(interrupt.name, kernel, counts, handler.waits))
+      rows.push(row(interrupt.name, kernel.name, counts, handler.waits))
     }
   }
 
@@ -107,7 +111,7 @@ fn task_table(script: Script, totals: Tally) -> Text {
     total = totals.tasks[id]
     counts = [total.responses.count, total.strays, total.missed]
     deadline = task.deadline.map(time => nanos.text(time)) else "-"
-    rows.push(row(task.name, task.home, counts, total.responses) + [deadline])
+    rows.push(row(task.name, task.home.name, counts, total.responses) + [deadline])
   }
 
   headings: List<Text> = [
@@ -117,8 +121,30 @@ fn task_table(script: Script, totals: Tally) -> Text {
   lay_out(headings, rows)
 }
 
-fn row(name: Str, kernel: Kernel, counts: [Size], times: Times) -> List<Text> {
-  var cells: List<Text> = [name, kernel.name]
+fn queue_table(script: Script, totals: Tally) -> Text {
+  var rows = List<List<Text>>()
+  for id, queue in script.queues {
+    total = totals.queues[id]
+    counts: List<Int> = [
+      queue.holds,
+      total.sent,
+      total.waits.count,
+      total.dropped,
+      total.overwritten,
+      total.most_waiting,
+    ]
+    rows.push(row(queue.name, script.tasks[queue.reader].name, counts, total.waits))
+  }
+
+  headings: List<Text> = [
+    "Queue", "Reader", "Holds", "Sent", "Read", "Dropped", "Overwritten", "Most waiting",
+    "Best wait", "Mean wait", "Worst wait",
+  ]
+  lay_out(headings, rows)
+}
+
+fn row(name: Str, owner: Str, counts: [Int], times: Times) -> List<Text> {
+  var cells: List<Text> = [name, owner]
   for count in counts { cells.push("{count}") }
   if times.count == 0 { return cells + ["-", "-", "-"] }
   cells + [times.best, times.mean(), times.worst].map(time => nanos.text(time))

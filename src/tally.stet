@@ -47,7 +47,14 @@ pub data TaskTally {
   jobs: Arrivals = Arrivals(),  // A reader only has the one that's under way.
 }
 
-pub data QueueTally { waiting: Messages = Messages() }
+pub data QueueTally {
+  sent: Size = 0,
+  dropped: Size = 0,
+  overwritten: Size = 0,
+  most_waiting: Size = 0,
+  waits: Times = Times {},  // from a message's send until it's taken
+  waiting: Messages = Messages(),
+}
 
 pub type Tally {
   pub readonly handlers: List<PerKernel<HandlerTally>>,
@@ -135,16 +142,22 @@ fn QueueTally.receive(edit self, message: Message, fate: Fate) {
     :overwrote => {
       _ = @waiting.pop() else panic("only a full queue is overwritten")
       @waiting.push(message)
+      @overwritten += 1
     }
-    :dropped => {}
+    :dropped => @dropped += 1
   }
+
+  @sent += 1
+  @most_waiting = max(@most_waiting, @waiting.count())
 }
 
 fn Tally.read_message(edit self, id: QueueId, machine: Machine) -> Nanos {
   edit queue = @queues[id]
   message = queue.waiting.pop() else panic("only a message that's waiting is read")
   @tasks[machine.script.queues[id].reader].jobs.push(message.origin)
-  machine.now - message.sent_at
+  wait = machine.now - message.sent_at
+  queue.waits.add(wait)
+  wait
 }
 
 fn Tally.finish_job(edit self, id: TaskId, machine: Machine) -> Nanos {
@@ -162,3 +175,5 @@ pub fn is_late(task: Task, response: Nanos) -> Bool {
 }
 
 pub fn Tally.missed(self) -> Int { @tasks.sum(task => task.missed) }
+
+pub fn Tally.dropped(self) -> Int { @queues.sum(queue => queue.dropped) }
