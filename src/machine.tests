@@ -157,7 +157,7 @@ fn describe(script: Script, notice: Notice) -> Text {
 }
 
 test "the machine does just what the plain model does" (seed: u32) {
-  yard = random_yard(seed)
+  yard = each(random_yard(seed), random_yard(seed).with_queues(seed))
   script = parser.parse(yard.script())
   expect yard.timeline().map(((time, notice)) => "{time}: {describe(script, notice)}")
     == model.run(yard).log
@@ -168,8 +168,8 @@ fn Yard.urgent_handlers(self) -> List<(Nanos, Notice)> {
 }
 
 test "urgent handlers run at the same times as on a computer with no tasks" (seed: u32) {
-  yard = random_yard(seed)
-  var bare = Yard { ..yard, tasks: [] }
+  yard = each(random_yard(seed), random_yard(seed).with_queues(seed))
+  var bare = Yard { ..yard, tasks: [], queues: [] }
   for edit times in bare.handlers {
     times[1] = if times[0] is none { 0 } else { none }
   }
@@ -195,6 +195,25 @@ test "if no task strays, urgent jobs end at the same times with no ordinary work
   ends = Yard { ..yard, tasks: urgent + ordinary }.urgent_job_ends()
   expect ends == Yard { ..yard, tasks: urgent }.urgent_job_ends()
   expect ends == Yard { ..yard, tasks: urgent }.without_ordinary_events().urgent_job_ends()
+}
+
+test "nor do sends to ordinary readers move an urgent job, however slow or masked those are" (
+  seed: u32,
+) {
+  var yard = random_yard(seed).with_queues(seed)
+  for edit task in yard.tasks {
+    if task.home == 0 {
+      task.ops.retain(op => op is :compute(_) | :call(0, _) | :send(_) | :end)
+    }
+  }
+
+  var bare = copy yard
+  for edit task in bare.tasks {
+    if task.home == 1 { task.ops = [:end] }
+    task.ops.retain(op => op is not :send(queue) or yard.tasks[yard.reader(queue)].home == 0)
+  }
+
+  expect yard.urgent_job_ends() == bare.urgent_job_ends()
 }
 
 // Ticks become events, so that they don't depend on which event is the last.

@@ -168,7 +168,7 @@ test "every crossing in the plain model is printed, and no other" (seed: u32) wi
 fn summary_rows(lines: [Str]) -> List<Text> {
   lines
     .filter(
-      line => not (line.is_empty() or line.starts_with("Interrupt ") or line.starts_with("Task "))
+      line => line.words().first() is some(word) and word is not "Interrupt" | "Task" | "Queue"
     )
     .map(line => line.words().list().join(" "))
 }
@@ -182,7 +182,9 @@ fn expect_plain_output(yard: Yard) {
       timeline = printout.timeline(expected, is_tracing)
       expect lines.first_items(timeline.size).map(line => Text(line)) == timeline
       expect summary_rows(lines[timeline.size..]) == printout.summary(expected)
-      expect result.exit_code == Int(expected.tasks.any(task => task.missed > 0))
+      has_missed = expected.tasks.any(task => task.missed > 0)
+      has_dropped = expected.queue_records.any(queue => queue.dropped > 0)
+      expect result.exit_code == Int(has_missed or has_dropped)
       expect result.stderr.is_empty()
     }
   })
@@ -194,6 +196,14 @@ test "the trace, the summary and the exit code are the plain model's" (seed: u32
 
 test "so are those of a yard with many interrupts and tasks" (seed: u32) with scenarios {
   expect_plain_output(large_yard(seed))
+}
+
+test "so are those of a yard with queues" (seed: u32) with scenarios {
+  expect_plain_output(random_yard(seed).with_queues(seed))
+}
+
+test "so are those of a large yard with queues" (seed: u32) with scenarios {
+  expect_plain_output(large_yard(seed).with_queues(seed))
 }
 
 fn refusal(message: Str) -> CommandResult {

@@ -1,9 +1,11 @@
 // A slow, plain version of the computer, which shares no code with the real one. It goes one
-// nanosecond at a time, and keeps every event in a list with the time at which it arrived.
+// nanosecond at a time, and keeps every event and message in a list with the time at which it
+// arrived.
 import ./yards { Op, Yard, YardTimer, kernel_names, time_text }
 
 data Event { line: Int, arrival: Int }
 data Handler { event: Event, left: Int }
+data Message { event: Event, sent: Int }
 
 pub data TaskState {
   kernel: Int,
@@ -21,6 +23,14 @@ pub data HandlerRecord {
   most_waiting: Int = 0,
 }
 
+pub data QueueRecord {
+  sent: Int = 0,
+  waits: List<Int> = [],
+  dropped: Int = 0,
+  overwritten: Int = 0,
+  most_waiting: Int = 0,
+}
+
 // A line that --trace prints. An incident is printed without it too.
 pub data TraceLine { time: Int, text: Text, is_incident: Bool }
 
@@ -29,6 +39,8 @@ pub data Model {
   tasks: List<TaskState>,
   handler_records: List<List<HandlerRecord>>,
   responses: List<List<Int>>,
+  messages: List<List<Message>>,
+  queue_records: List<QueueRecord>,
   now: Int = 0,
   queues: List<List<Event>> = [[], []],
   handlers: List<Handler?> = [none, none],
@@ -63,6 +75,8 @@ pub fn run(yard: Yard) -> Model {
     tasks: yard.tasks.map(task => TaskState { kernel: task.home }),
     handler_records: yard.handlers.map(_ => List.filled(2, HandlerRecord {})),
     responses: yard.tasks.map(_ => List<Int>()),
+    messages: yard.queues.map(_ => List<Message>()),
+    queue_records: yard.queues.map(_ => QueueRecord {}),
   }
 
   loop {
@@ -105,7 +119,7 @@ fn Model.turn(self) -> Turn {
     if not @queues[kernel].is_empty() { return :start(kernel) }
     var best: Int? = none
     for id, state in @tasks {
-      if state.kernel != kernel or state.jobs.is_empty() { continue }
+      if state.kernel != kernel or not @has_work(id) { continue }
       if best is some(other) and @yard.tasks[other].priority >= @yard.tasks[id].priority {
         continue
       }
@@ -117,6 +131,11 @@ fn Model.turn(self) -> Turn {
   }
 
   :nobody
+}
+
+fn Model.has_work(self, id: Int) -> Bool {
+  not @tasks[id].jobs.is_empty()
+    or (@yard.tasks[id].cause is :message(queue) and not @messages[queue].is_empty())
 }
 
 fn Model.first_in_queue(self, kernel: Int) -> Int {
@@ -154,7 +173,7 @@ fn Model.finish_handler_if_done(edit self, kernel: Int) {
   @handlers[kernel] = none
   @say("i{event.line} handled {kernel_names[kernel]}")
   for id, task in @yard.tasks {
-    if task.line == event.line and task.home == kernel { @tasks[id].jobs.push(event) }
+    if task.cause == :event(event.line) and task.home == kernel { @tasks[id].jobs.push(event) }
   }
 
   is_passed_on = kernel == 0 and @yard.handlers[event.line][1] is not none
@@ -168,9 +187,14 @@ fn Model.finish_handler_if_done(edit self, kernel: Int) {
 }
 
 fn Model.try_instant_step(edit self, id: Int) -> Bool {
+  if @yard.tasks[id].cause is :message(queue) and @tasks[id].jobs.is_empty() {
+    @take_message(id, queue)
+    return true
+  }
+
   op = @yard.tasks[id].ops[@tasks[id].step]
   needed = match op {
-    :compute(_) => @tasks[id].kernel
+    :compute(_) | :send(_) => @tasks[id].kernel
     :call(kernel, _) => kernel
     :mask | :unmask => 1
     :end => @yard.tasks[id].home
@@ -188,6 +212,7 @@ fn Model.try_instant_step(edit self, id: Int) -> Bool {
 
   match op {
     :compute(time) | :call(_, time) => if @tasks[id].spent < time { return false }
+    :send(queue) => @send(id, queue)
     :mask => {
       @masker = id
       @say("t{id} masked")
@@ -209,6 +234,37 @@ fn Model.try_instant_step(edit self, id: Int) -> Bool {
   @tasks[id].step = (@tasks[id].step + 1) % @yard.tasks[id].ops.size
   @tasks[id].spent = 0
   true
+}
+
+fn Model.take_message(edit self, id: Int, queue: Int) {
+  message = @messages[queue].remove(0)
+  @tasks[id].jobs.push(message.event)
+  @queue_records[queue].waits.push(@now - message.sent)
+  @say("q{queue} was read")
+  @show("t{id} read from q{queue}, after {time_text(@now - message.sent)}")
+}
+
+// This always adds the message, and then removes one if there are too many.
+fn Model.send(edit self, id: Int, queue: Int) {
+  @queue_records[queue].sent += 1
+  @messages[queue].push(Message { event: @tasks[id].jobs[0], sent: @now })
+  waiting = @messages[queue].size
+  if waiting <= @yard.queues[queue].holds {
+    @queue_records[queue].most_waiting = max(@queue_records[queue].most_waiting, waiting)
+    @say("t{id} sent to q{queue}: queued")
+    @show("t{id} sent to q{queue}: {waiting} waiting")
+  } else if @yard.queues[queue].overwrites {
+    @messages[queue].remove(0)
+    @queue_records[queue].overwritten += 1
+    @say("t{id} sent to q{queue}: overwrote")
+    @show("t{id} overwrote the oldest message in q{queue}")
+  } else {
+    @messages[queue].pop()
+    @queue_records[queue].dropped += 1
+    @say("t{id} sent to q{queue}: dropped")
+    line = @yard.line_number(id, @tasks[id].step)
+    @show("t{id} dropped a message: q{queue} was full (line {line})", is_incident: true)
+  }
 }
 
 // This lists what was said to be deferred, where the real trace reads the kernel's counters.

@@ -10,7 +10,7 @@ pub fn timeline(run: Model, is_tracing: Bool) -> List<Text> {
     .map(line => "0.{line.time.zero_pad(9)}s  {line.text}")
 }
 
-// Returns the rows of both tables without their headings, with one space between cells, and then
+// Returns the rows of the tables without their headings, with one space between cells, and then
 // the last line.
 pub fn summary(run: Model) -> List<Text> {
   var rows = List<Text>()
@@ -31,8 +31,19 @@ pub fn summary(run: Model) -> List<Text> {
     }
   }
 
+  for id, queue in run.queue_records {
+    counts = "{queue.sent} {queue.waits.size} {queue.dropped} {queue.overwritten}"
+    declared = "q{id} t{run.yard.reader(id)} {run.yard.queues[id].holds}"
+    rows.push("{declared} {counts} {queue.most_waiting} {spread(queue.waits)}")
+  }
+
   missed = amount(run.tasks.sum(task => task.missed), "missed deadline")
-  rows + ["{missed}, {amount(run.tasks.sum(task => task.strays), "stray call")}"]
+  var last = "{missed}, {amount(run.tasks.sum(task => task.strays), "stray call")}"
+  if run.yard.queues.size > 0 {
+    last += ", {amount(run.queue_records.sum(queue => queue.dropped), "dropped message")}"
+  }
+
+  rows + [last]
 }
 
 fn spread(times: [Int]) -> Text {

@@ -79,3 +79,20 @@ test "evenly spaced events take less than a byte each, wherever they wait" (
   script = random_yard(seed).script() + if is_masked { hog } else { "" }
   expect memory_for(script, count: 5_000, gap) < 5_000
 }
+
+test "a queue's memory goes by what's waiting, and not by its size or the run's length" {
+  (size, reading) = each(("1000000000000", "1ns"), ("3", "1ms"), ("3 overwrite", "1ms"))
+  script = """
+    interrupt wheel urgent 1ns
+    queue log holds {size}
+    task brake urgent on wheel
+      send log
+      compute 7ns
+      send log
+    end
+    task logger ordinary on log
+      compute {reading}
+    end
+    """
+  expect memory_for(script, count: 100_000, gap: 1_000) < 1_000
+}

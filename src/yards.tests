@@ -4,19 +4,25 @@ import random { Rng }
 // Index 0 of a pair is the urgent kernel, and 1 is the ordinary one.
 pub const kernel_names: List<Text> = ["urgent", "ordinary"]
 
-pub type Op = compute(Int) | call(kernel: Int, time: Int) | mask | unmask | end
+pub type Op = compute(Int) | call(kernel: Int, time: Int) | send(queue: Int) | mask | unmask | end
 
-pub data YardTask { home: Int, line: Int, priority: Int, deadline: Int?, ops: List<Op> }
+pub type Cause = event(line: Int) | message(queue: Int)
+
+pub data YardTask { home: Int, cause: Cause, priority: Int, deadline: Int?, ops: List<Op> }
 
 pub data YardTimer { from: Int?, period: Int }
 
-// Interrupts are named i0, i1… and tasks t0, t1…. Each event is a time and an interrupt.
+pub data YardQueue { holds: Int, overwrites: Bool }
+
+// Interrupts are named i0, i1…, queues q0, q1… and tasks t0, t1…. Each event is a time and an
+// interrupt.
 pub data Yard {
   handlers: List<[Int?; 2]>,
   timers: List<YardTimer?>,
   tasks: List<YardTask>,
   events: List<(Int, Int)>,
   until: Int?,
+  queues: List<YardQueue> = [],
 }
 
 const longest_service = 6
@@ -34,11 +40,41 @@ pub fn large_yard(seed: Int) -> Yard {
   yard_of(sizes, timer_chance: 0.03, edit rng)
 }
 
+// Returns the yard with some queues and their readers, and with sends all over its tasks.
+pub fn Yard.with_queues(take self, seed: Int) -> Yard {
+  var rng = random.new(-1 - seed)
+  for queue in 0..1 + rng.below(4 + @tasks.size / 8) {
+    holds = if rng.chance(0.2) { 1_000_000_000_000 } else { 1 + rng.below(3) }
+    @queues.push(YardQueue { holds, overwrites: rng.chance(0.5) })
+    reader = random_task(home: rng.below(2), cause: :message(queue), edit rng)
+    @tasks.insert(rng.below(@tasks.size + 1), reader)
+  }
+
+  // A reader only sends to the queues that follow its own in this list, so there's no loop.
+  var order = List.filled_by(@queues.size, queue => queue)
+  rng.shuffle(edit order)
+  homes = List.filled_by(@queues.size, queue => @tasks[@reader(queue)].home)
+  for edit task in @tasks {
+    first = if task.cause is :message(own) { (order.find(own) else panic("lost")) + 1 } else { 0 }
+    targets = order[first..].filter(queue => homes[queue] >= task.home)
+    for _ in 0..rng.below(3) {
+      target = rng.choice(targets) else break
+      task.ops.insert(rng.below(task.ops.size), :send(target))
+    }
+  }
+
+  self
+}
+
+pub fn Yard.reader(self, queue: Int) -> Int {
+  @tasks.find_where(task => task.cause == :message(queue)) else panic("it has no reader")
+}
+
 data Sizes { interrupts: Int, tasks: Int, events: Int }
 
 fn yard_of(sizes: Sizes, timer_chance: F64, edit rng: Rng) -> Yard {
   handlers = List.filled_by(sizes.interrupts, _ => random_handlers(edit rng))
-  tasks = List.filled_by(sizes.tasks, _ => random_task(handlers, edit rng))
+  tasks = List.filled_by(sizes.tasks, _ => task_on_interrupt(handlers, edit rng))
   longest_gap = 1 + rng.below(30)
   var events = List<(Int, Int)>(), time = 0
   for _ in 0..sizes.events {
@@ -72,10 +108,14 @@ fn random_handlers(edit rng: Rng) -> [Int?; 2] {
   times
 }
 
-fn random_task(handlers: [[Int?; 2]], edit rng: Rng) -> YardTask {
+fn task_on_interrupt(handlers: [[Int?; 2]], edit rng: Rng) -> YardTask {
   line = rng.below(handlers.size)
   var home = rng.below(2)
   if handlers[line][home] is none { home = 1 - home }
+  random_task(home, :event(line), edit rng)
+}
+
+fn random_task(home: Int, cause: Cause, edit rng: Rng) -> YardTask {
   var ops = List<Op>(), is_masked = false
   for _ in 0..rng.below(7) {
     match rng.below(4) {
@@ -92,23 +132,25 @@ fn random_task(handlers: [[Int?; 2]], edit rng: Rng) -> YardTask {
   if is_masked { ops.push(:unmask) }
   ops.push(:end)
   deadline: Int? = if rng.chance(0.8) { rng.below(40) } else { none }
-  YardTask { home, line, priority: rng.below(3), deadline, ops }
+  YardTask { home, cause, priority: rng.below(3), deadline, ops }
 }
 
 pub fn Op.text(self) -> Text {
   match self {
     :compute(time) => "compute {time}ns"
     :call(kernel, time) => "call {kernel_names[kernel]}{time}"
+    :send(queue) => "send q{queue}"
     :mask => "mask"
     :unmask => "unmask"
     :end => "end"
   }
 }
 
-// Writes a time as the command should. No yard runs for as long as a millisecond.
+// Writes a time as the command should. No yard runs for as long as a second.
 pub fn time_text(time: Int) -> Text {
-  require time < 1_000_000
+  require time < 1_000_000_000
 
+  if time >= 1_000_000 { return "{F64(time) / 1_000_000.0}ms" }
   if time < 1000 { "{time}ns" } else { "{F64(time) / 1000.0}us" }
 }
 
@@ -118,7 +160,7 @@ pub fn Yard.events_file(self) -> Text {
 
 // Returns where one of a task's steps is in the script.
 pub fn Yard.line_number(self, task: Int, step: Int) -> Int {
-  declarations = @handlers.size + 2 * (longest_service + 1)
+  declarations = @handlers.size + 2 * (longest_service + 1) + @queues.size
   declarations + @tasks[..task].sum(earlier => 1 + earlier.ops.size) + 2 + step
 }
 
@@ -142,8 +184,17 @@ pub fn Yard.script(self) -> Text {
     for time in 0..=longest_service { text += "service {name}{time} {name} {time}ns\n" }
   }
 
+  for id, queue in @queues {
+    text += "queue q{id} holds {queue.holds}{if queue.overwrites { " overwrite" } else { "" }}\n"
+  }
+
   for id, task in @tasks {
-    text += "task t{id} {kernel_names[task.home]} on i{task.line} priority {task.priority}"
+    source = match task.cause {
+      :event(line) => "i{line}"
+      :message(queue) => "q{queue}"
+    }
+
+    text += "task t{id} {kernel_names[task.home]} on {source} priority {task.priority}"
     if task.deadline is some(time) { text += " deadline {time}ns" }
     text += "\n"
     for op in task.ops { text += "{op.text()}\n" }
