@@ -8,6 +8,8 @@ import ./yards { Yard, large_yard, random_yard }
 const yard_script: [u8] = embed "../examples/yard.script"
 const yard_events: [u8] = embed "../examples/yard.events"
 const yard_report: [u8] = embed "../examples/yard.report"
+const cured_script: [u8] = embed "../examples/yard-queue.script"
+const cured_report: [u8] = embed "../examples/yard-queue.report"
 
 fn with_tool(scene: fn()) {
   scenarios.run(main, autostart: false, () => {
@@ -22,6 +24,13 @@ test "the example, from a file and from standard input" with scenarios {
     expected = CommandResult { exit_code: 1, stdout: yard_report.utf8_lossy() }
     expect run_command("yard events") == expected
     expect run_command("yard -", input: yard_events.utf8_lossy()) == expected
+  })
+}
+
+test "the example, cured with a queue, meets its deadlines" with scenarios {
+  with_tool(() => {
+    write_file("cured", cured_script)
+    expect run_command("cured events") == CommandResult { stdout: cured_report.utf8_lossy() }
   })
 }
 

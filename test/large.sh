@@ -32,3 +32,51 @@ echo '0s go' | "$PROGRAM" long - > report
 [ "$(count 'strayed into the ordinary kernel: call log')" = 100000 ]
 [ "$(count 'returned to the urgent kernel: call grip')" = 100000 ]
 [ "$(count '^long +urgent +1 +100000 +0 +200ms ')" = 1 ]
+
+# A message passes down a chain of 100,000 queues, and its response counts from the event.
+chain() {
+  awk -v last_step="$1" 'BEGIN {
+    print "interrupt go urgent 1us"
+    for (i = 0; i < 100000; i++) print "queue q" i " holds 1"
+    print "task first urgent on go\n send q0\nend"
+    for (i = 0; i < 100000; i++) {
+      print "task t" i " ordinary on q" i "\n compute 1us"
+      print (i < 99999 ? "send q" (i + 1) : last_step) "\nend"
+    }
+  }'
+}
+chain '' > chain
+echo '0s go' | "$PROGRAM" chain - > report
+[ "$(count '^q[0-9]+ +t[0-9]+ +1 +1 +1 +0 +0 +1 +0ns +0ns +0ns$')" = 100000 ]
+[ "$(count '^t99999 +ordinary +1 +0 +0 +100.001ms ')" = 1 ]
+
+# The same chain is refused if it's closed into a loop.
+chain 'send q0' > loop
+code=0
+echo '0s go' | "$PROGRAM" loop - > report 2> errors || code=$?
+[ "$code" = 2 ]
+grep -q "queues can't form a loop" errors
+
+# Two million messages wait under one mask in the largest queue, and overwrite a small one.
+cat > backlog <<'END'
+interrupt start ordinary 0ns
+interrupt wheel urgent 1us every 10us from 10us
+queue all holds 9223372036854775807
+queue latest holds 1000 overwrite
+task hog ordinary on start
+  mask
+  compute 100s
+  unmask
+end
+task brake urgent on wheel deadline 1us
+  send all
+  send latest
+end
+task logger ordinary on all
+end
+task display ordinary on latest
+end
+END
+echo '0s start' | "$PROGRAM" backlog - --until 20s > report
+[ "$(count '^all +logger +9223372036854775807 +2000000 +2000000 +0 +0 +2000000 ')" = 1 ]
+[ "$(count '^latest +display +1000 +2000000 +1000 +0 +1999000 +1000 ')" = 1 ]
