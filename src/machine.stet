@@ -131,8 +131,8 @@ fn Machine.run<E>(edit self, limit: Nanos, tell: fn(Machine, Notice) fails E) {
 
 type Activity = handler(Kernel, Line) | task(TaskId) | idle
 
-// Decides who has the processor.
-fn Machine.activity(self) -> Activity {
+// Decides who has the processor. As calls, this and `step_task` would slow every run by a tenth.
+inline fn Machine.activity(self) -> Activity {
   // Nothing ordinary runs while the urgent kernel has an event or a job.
   claim if @has_urgent_work() {
     match result {
@@ -345,7 +345,7 @@ fn Machine.step_handler(edit self, kernel: Kernel, line: Line, limit: Nanos) -> 
   note(edit @history, :handled(kernel, line))
 }
 
-fn Machine.step_task(edit self, task: TaskId, limit: Nanos) -> Outcome {
+inline fn Machine.step_task(edit self, task: TaskId, limit: Nanos) -> Outcome {
   source = @script.tasks[task].source
   if source is :queue(queue) and not @mailboxes[queue].is_being_read {
     @mailboxes[queue] = Mailbox { waiting: @mailboxes[queue].waiting - 1, is_being_read: true }
