@@ -37,7 +37,9 @@ pub fn Arrivals.push(edit self, time: Nanos) {
 pub fn Arrivals.first(self) -> Nanos? {
   claim result == @times().first()
 
-  @series.first()?.first
+  series = try @series.first()
+  prove @series.items() == [series] + @series.items()[1..]
+  series.first
 }
 
 // Removes and returns the time that was pushed first.

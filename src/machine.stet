@@ -41,7 +41,8 @@ pub type Machine {
   masked_by: TaskId? = none,
   pub readonly history: History = proof_only([]),
 }
-  claim @scheduler.members.size == @script.tasks.size
+  claim @scheduler.members.size == @script.tasks.size and @positions.size == @script.tasks.size
+  claim @mailboxes.size == @script.queues.size
   claim @pipeline.is_masked == (@masked_by is not none)
   claim every kernel: Kernel {
     if @pipeline.stages.of(kernel).running is none { @handler_spent.of(kernel) == 0 }
@@ -59,6 +60,21 @@ pub type Machine {
     if task.source is :interrupt(line) {
       @history.count_of(:handled(task.home, line)) == @jobs(id) + @history.count_of(:finished(id))
     }
+  }
+  // No queue ever has more waiting than it holds.
+  claim every id, queue in @script.queues { @waiting(id) <= queue.holds }
+  // Each message that found room is waiting or has been read, unless a later one took its place.
+  claim every id: QueueId {
+    sends(@history, id, :queued) == @waiting(id) + @history.count_of(:read(id))
+  }
+  // A reader owes a job for each message that's waiting, and has begun one for each that it has
+  // read.
+  claim every id, queue in @script.queues {
+    @jobs(queue.reader) == @waiting(id) + Int(@is_being_read(id))
+  }
+  claim every id, queue in @script.queues {
+    @history.count_of(:read(id))
+      == Int(@is_being_read(id)) + @history.count_of(:finished(queue.reader))
   }
 
 pub fn Machine.new(take script: Script) -> Machine {
@@ -105,7 +121,8 @@ pub fn Machine.drain<E>(edit self, tell: fn(Machine, Notice) fails E) {
       and every member in @scheduler.members { member.jobs == 0 }
   }
 
-  // No event is lost, repeated or made up, and only the end of time is a reason to give up.
+  // No event or message is lost, repeated or made up, and only the end of time is a reason to give
+  // up.
   claim if succeeds { is_complete(@script, @history) }
   claim every line: Line { @arrivals(line) == (old self).arrivals(line) }
   claim if fails OutOfTime { @now == Int.max_value() }
@@ -297,6 +314,27 @@ fn Machine.step(edit self, limit: Nanos) -> Outcome {
         - Int(result == :noticed(:finished(id)))
   }
 
+  // A task that has the processor and is at a send gets through it at once, in the kernel that it's
+  // in, whatever the queue, the reader and the mask are doing.
+  claim if (old self).activity() is :task(task)
+      and (old self).next_read(task) is none
+      and (old self).action(task) is :send(queue) {
+    result is :noticed(:sent(sender, _, target, _))
+      and sender == task
+      and target == queue
+      and @now == old @now
+      and @kernel_of(task) == (old self).kernel_of(task)
+  }
+
+  // A message is lost only at a full queue, and in the way that the queue was declared.
+  claim if result is :noticed(:sent(_, _, id, fate)) {
+    @script.queues.get(id) is some(queue) and match fate {
+      :queued => (old self).waiting(id) < queue.holds
+      :overwrote => (old self).waiting(id) == queue.holds and queue.overwrites
+      :dropped => (old self).waiting(id) == queue.holds and not queue.overwrites
+    }
+  }
+
   // A task changes kernel exactly when that's reported, and the report names the step that it's at,
   // which needs the other kernel.
   claim @scheduler.members.size == old @scheduler.members.size
@@ -347,18 +385,14 @@ fn Machine.step_handler(edit self, kernel: Kernel, line: Line, limit: Nanos) -> 
 
 inline fn Machine.step_task(edit self, task: TaskId, limit: Nanos) -> Outcome {
   source = @script.tasks[task].source
-  if source is :queue(queue) and not @mailboxes[queue].is_being_read {
-    @mailboxes[queue] = Mailbox { waiting: @mailboxes[queue].waiting - 1, is_being_read: true }
-    return note(edit @history, :read(queue))
-  }
+  if source is :queue(queue) and not @mailboxes[queue].is_being_read { return @take_message(queue) }
 
   edit position = @positions[task]
   action = @script.tasks[task].steps[position.step].action
 
   // After it crosses, the task makes the call when its new kernel chooses to run it.
   if action.kernel(@script.tasks[task].home) is some(to) and to != @scheduler.members[task].kernel {
-    @scheduler.move(task, to)
-    return note(edit @history, :crossed(task, to, position.step))
+    return @cross(task, to, position.step)
   }
 
   match action {
@@ -369,13 +403,7 @@ inline fn Machine.step_task(edit self, task: TaskId, limit: Nanos) -> Outcome {
     }
     :send(queue) => {
       position.step += 1
-      fate = @script.queues[queue].fate(@mailboxes[queue].waiting)
-      if fate is :queued {
-        @mailboxes[queue].waiting += 1
-        @scheduler.add_job(@script.queues[queue].reader)
-      }
-
-      note(edit @history, :sent(task, position.step - 1, queue, fate))
+      @send(task, position.step - 1, queue)
     }
     :mask => {
       position.step += 1
@@ -391,11 +419,44 @@ inline fn Machine.step_task(edit self, task: TaskId, limit: Nanos) -> Outcome {
     }
     :end => {
       position.step = 0
-      if source is :queue(queue) { @mailboxes[queue].is_being_read = false }
-      @scheduler.finish_job(task)
-      note(edit @history, :finished(task))
+      @finish_job(task)
     }
   }
+}
+
+fn Machine.cross(edit self, task: TaskId, to: Kernel, step: Size) -> Outcome {
+  @scheduler.move(task, to)
+  note(edit @history, :crossed(task, to, step))
+}
+
+// A message that overwrites another also takes over the job that the reader owed for it.
+fn Machine.send(edit self, task: TaskId, step: Size, id: QueueId) -> Outcome {
+  queue = @script.queues[id]
+  fate = queue.fate(@mailboxes[id].waiting)
+  if fate is :queued {
+    prove @script.tasks[queue.reader].source == :queue(id)
+    @mailboxes[id].waiting += 1
+    @scheduler.add_job(queue.reader)
+  }
+
+  note(edit @history, :sent(task, step, id, fate))
+}
+
+fn Machine.take_message(edit self, queue: QueueId) -> Outcome {
+  proved require not @is_being_read(queue)
+
+  @mailboxes[queue] = Mailbox { waiting: @mailboxes[queue].waiting - 1, is_being_read: true }
+  note(edit @history, :read(queue))
+}
+
+fn Machine.finish_job(edit self, task: TaskId) -> Outcome {
+  proved require @next_read(task) is none
+
+  source = @script.tasks[task].source
+  prove every id, queue in @script.queues { (queue.reader == task) == (source == :queue(id)) }
+  if source is :queue(queue) { @mailboxes[queue].is_being_read = false }
+  @scheduler.finish_job(task)
+  note(edit @history, :finished(task))
 }
 
 // Returns the outcome of a step that gives a notice.
@@ -420,7 +481,8 @@ fn work(time: Nanos, edit spent: Nanos, edit now: Nanos, limit: Nanos) -> Bool {
 // These are terms for the claims above.
 
 // Every event that arrived was handled exactly once by the urgent kernel, and exactly once by the
-// ordinary one if that has a handler for it. Each task finished one job for each of its events.
+// ordinary one if that has a handler for it. Each message was read, dropped or overwritten. Each
+// task finished one job for each of its events, or each message that it read.
 pub spec fn is_complete(script: Script, history: [Notice]) -> Bool {
   are_events_done = every kernel: Kernel, line: Line {
     is_meant = kernel == :urgent or script.has_ordinary_handler(line)
@@ -429,11 +491,36 @@ pub spec fn is_complete(script: Script, history: [Notice]) -> Bool {
       and history.count_of(:handled(kernel, line)) == events
   }
 
-  are_events_done and every id, task in script.tasks {
+  are_messages_done = every id, queue in script.queues {
+    all_sends(history, id)
+        == history.count_of(:read(id))
+          + sends(history, id, :dropped)
+          + sends(history, id, :overwrote)
+      and history.count_of(:finished(queue.reader)) == history.count_of(:read(id))
+  }
+
+  are_events_done and are_messages_done and every id, task in script.tasks {
     if task.source is :interrupt(line) {
       history.count_of(:finished(id)) == history.count_of(:handled(task.home, line))
     }
   }
+}
+
+// How many sends to a queue had this fate.
+pub spec fn sends(history: [Notice], queue: Int, fate: Fate) -> Int {
+  history.count(notice => notice is :sent(_, _, target, own) and target == queue and own == fate)
+}
+
+pub spec fn all_sends(history: [Notice], queue: Int) -> Int {
+  sends(history, queue, :queued)
+    + sends(history, queue, :overwrote)
+    + sends(history, queue, :dropped)
+}
+
+spec fn Machine.waiting(self, queue: QueueId) -> Int { @mailboxes.get(queue)?.waiting else 0 }
+
+spec fn Machine.is_being_read(self, queue: QueueId) -> Bool {
+  @mailboxes.get(queue)?.is_being_read == true
 }
 
 spec fn Machine.arrivals(self, line: Line) -> Int { @history.count_of(:arrived(line)) }

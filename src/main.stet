@@ -64,7 +64,7 @@ type Observer { totals: Tally, is_tracing: Bool, has_printed: Bool = false }
 fn Observer.hear(edit self, state: Machine, notice: Notice) {
   claim @totals.heard == old @totals.heard + [notice]
   claim if (old @totals).has_exact_counts() { @totals.has_exact_counts() }
-  claim if notice is :crossed(_, _, _) { Console.print.calls.size == 1 }
+  claim if notice is :crossed(_, _, _) | :sent(_, _, _, :dropped) { Console.print.calls.size == 1 }
 
   elapsed = @totals.record(state, notice)
   if @is_tracing and report.detail(state, notice, elapsed) is some(line) { @print(state.now, line) }
@@ -94,7 +94,10 @@ fn Run.deliver(edit self, time: Nanos, line: Line) {
   claim before Observer.hear(_, state, notice) { state.history.last() == notice }
 
   edit observer = @observer
-  @computer.deliver(time, line, (state, notice) => observer.hear(state, notice))
+  @computer.deliver(time, line, (state, notice) => {
+    prove observer.totals.heard + [notice] == state.history
+    observer.hear(state, notice)
+  })
 }
 
 fn Run.finish(edit self) {
@@ -111,7 +114,7 @@ fn Run.finish(edit self) {
 
 // Returns whether every deadline was met, and no message was dropped.
 fn simulate_files(options: Options) -> Bool {
-  // A summary is only of a whole run, in which every event and job was done exactly once.
+  // A summary is only of a whole run, in which every event, message and job was done exactly once.
   claim before report.summary(script, totals) {
     machine.is_complete(script, totals.heard) and totals.has_exact_counts()
   }

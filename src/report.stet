@@ -10,7 +10,7 @@ import ./tally { Tally, Times }
 // Returns a line for a crossing, a dropped message or a missed deadline. `elapsed` is what the
 // tally gave for the notice.
 pub fn incident(machine: Machine, notice: Notice, elapsed: Nanos) -> Text? {
-  claim if notice is :crossed(_, _, _) { result is not none }
+  claim if notice is :crossed(_, _, _) | :sent(_, _, _, :dropped) { result is not none }
 
   match notice {
     :crossed(id, to, at) => {

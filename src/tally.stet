@@ -4,7 +4,7 @@
 import ./arrivals { Arrivals }
 import ./backlog { Line }
 import ./kernel { Kernel, PerKernel }
-import ./machine { History, Machine, Notice }
+import ./machine { History, Machine, Notice, all_sends, sends }
 import ./messages { Message, Messages }
 import ./nanos { Nanos }
 import ./script { Fate, QueueId, Script, Task, TaskId }
@@ -64,13 +64,21 @@ pub type Tally {
   pub readonly heard: History = proof_only([]),
 }
 
-// The columns Handled, Jobs and Strays count just what has been heard.
+// The columns Handled, Jobs, Strays, Sent, Read, Dropped and Overwritten count just what has been
+// heard.
 pub spec fn Tally.has_exact_counts(self) -> Bool {
   are_handlers_exact = every line in 0..@handlers.size, kernel: Kernel {
     @handlers[line].of(kernel).waits.count == @heard.count_of(:started(kernel, line))
   }
 
-  are_handlers_exact and every id, task in @tasks {
+  are_queues_exact = every id, queue in @queues {
+    queue.sent == all_sends(@heard, id)
+      and queue.waits.count == @heard.count_of(:read(id))
+      and queue.dropped == sends(@heard, id, :dropped)
+      and queue.overwritten == sends(@heard, id, :overwrote)
+  }
+
+  are_handlers_exact and are_queues_exact and every id, task in @tasks {
     task.responses.count == @heard.count_of(:finished(id))
       and task.strays
         == @heard.count(notice => notice is :crossed(mover, :ordinary, _) and mover == id)
@@ -137,6 +145,10 @@ fn Tally.finish_handler(edit self, kernel: Kernel, line: Line, machine: Machine)
 }
 
 fn QueueTally.receive(edit self, message: Message, fate: Fate) {
+  // Only the oldest message is ever overwritten, and the rest keep their order.
+  claim is_after_send(@waiting.origins, old @waiting.origins, message.origin, fate)
+  claim is_after_send(@waiting.send_times, old @waiting.send_times, message.sent_at, fate)
+
   match fate {
     :queued => @waiting.push(message)
     :overwrote => {
@@ -149,6 +161,14 @@ fn QueueTally.receive(edit self, message: Message, fate: Fate) {
 
   @sent += 1
   @most_waiting = max(@most_waiting, @waiting.count())
+}
+
+spec fn is_after_send(after: Arrivals, before: Arrivals, time: Nanos, fate: Fate) -> Bool {
+  match fate {
+    :queued => after.times() == before.times() + [time]
+    :overwrote => before.times().size > 0 and after.times() == before.times()[1..] + [time]
+    :dropped => after.times() == before.times()
+  }
 }
 
 fn Tally.read_message(edit self, id: QueueId, machine: Machine) -> Nanos {
