@@ -107,10 +107,17 @@ pub fn Machine.deliver<E>(edit self, time: Nanos, line: Line, tell: fn(Machine, 
 
   // The clock skips ahead only while there's nothing to do.
   prove @now == time or @activity() is :idle
+  @receive(time, line)
+  tell(self, :arrived(line))
+}
+
+fn Machine.receive(edit self, time: Nanos, line: Line) {
+  claim @history == old @history + [:arrived(line)]
+  claim @now == time and identical(@script, old @script)
+
   @now = time
   @pipeline.raise(line)
   @history = proof_only(@history + [:arrived(line)])
-  tell(self, :arrived(line))
 }
 
 // Runs the machine until it has no work left.

@@ -95,7 +95,9 @@ fn Run.deliver(edit self, time: Nanos, line: Line) {
 
   edit observer = @observer
   @computer.deliver(time, line, (state, notice) => {
-    prove observer.totals.heard + [notice] == state.history
+    // The prover can find this by itself, but only by a long search.
+    invariant observer.totals.has_exact_counts()
+
     observer.hear(state, notice)
   })
 }
