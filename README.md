@@ -34,11 +34,24 @@ payroll      ordinary     1       0       0       46.199ms       46.199ms       
 
 Waits and responses are counted from the event's arrival. A wait ends when the handler starts, and a response when the task reaches its `end`. `Deferred` counts the events that reached the ordinary kernel while it was masked.
 
-`--trace` also prints each event, handler, mask and job. `--until TIME` says when events and timers stop, which is otherwise at the last event. `-` reads the events from standard input:
+The usual cure is to leave a message for an ordinary task to log. In [the cured yard](examples/yard-queue.script), `route` sends to a queue and always responds in 151us. [Its report](examples/yard-queue.report) has a third table, which shows that one place in the queue would have done:
+
+    tmp/two-kernels examples/yard-queue.script examples/yard.events
+
+```
+Queue  Reader  Holds  Sent  Read  Dropped  Overwritten  Most waiting  Best wait  Mean wait  Worst wait
+log    logger      2     3     3        0            0             1       25us   11.841ms    35.473ms
+
+0 missed deadlines, 0 stray calls, 0 dropped messages
+```
+
+`Sent` counts every send. A message's wait runs from its send until it's taken, and only those that were read have one. A reader's response, and so its deadline, counts from the event that began it all, through any chain of queues. Each dropped message is printed, as in `route dropped a message: log was full (line 9)`.
+
+`--trace` also prints each event, handler, mask, message and job. `--until TIME` says when events and timers stop, which is otherwise at the last event. `-` reads the events from standard input:
 
     echo '1ms clerk' | tmp/two-kernels examples/yard.script - --until 20ms --trace
 
-The exit code is 0 if every deadline was met, 1 if one was missed, 2 for bad input and 3 if the report couldn't be written. If its reader goes away, as after `| head`, the command ends quietly with 141.
+The exit code is 0 if all went well, 1 if a deadline was missed or a message was dropped, 2 for bad input and 3 if the report couldn't be written. If its reader goes away, as after `| head`, the command ends quietly with 141.
 
 ## Input
 A time is a number and a unit (`ns`, `us`, `ms` or `s`), such as `1.5ms`. `#` begins a comment. Lines end with LF or CR LF, and a CR in the middle of one is refused. An events file has a line `TIME INTERRUPT` for each event, in order of time.
@@ -49,14 +62,19 @@ A script declares these, each before it's used. KERNEL is `urgent` or `ordinary`
 |-|-|
 | `interrupt NAME [urgent TIME] [ordinary TIME] [every TIME [from TIME]]` | An interrupt, with how long its handler takes in one kernel or both. `every` makes it a timer, which starts at 0 or at `from`. |
 | `service NAME KERNEL TIME` | A call that one kernel provides, and how long it takes. |
+| `queue NAME holds N [overwrite]` | A queue with room for N waiting messages, where N is at least 1. When it's full, a new message is dropped, or with `overwrite`, the oldest is discarded. |
 | `task NAME KERNEL on INTERRUPT [priority N] [deadline TIME]` | A task, with its steps on the lines below. It runs them once (a *job*) each time that its kernel has handled the interrupt. The priority is 0 unless given. |
+| `task NAME KERNEL on QUEUE [priority N] [deadline TIME]` | A queue's one reader. When it gets the processor with no job under way, it takes the oldest message, and runs a job for it. |
 
 | Step | Runs in |
 |-|-|
 | `compute TIME` | whichever kernel the task is in |
 | `call SERVICE` | the service's kernel |
+| `send QUEUE`, which takes no time | whichever kernel the task is in, masked or not |
 | `mask`, and later `unmask` | the ordinary kernel |
 | `end`, which comes last and waits for the next event | the task's own kernel |
+
+An ordinary task may not send to an urgent reader, and queues may not form a loop.
 
 A task crosses to the other kernel when its next step needs that. The processor goes to the first of these that has work, and takes it from any below:
 1. Urgent handlers, one at a time, in the order that their interrupts are declared.
@@ -77,18 +95,23 @@ These are proved for each step of the machine, for every script and every state 
 - A handler that ends gives exactly one job to each task that's declared on it, and none to any other.
 - A task that has work is in exactly one kernel's ready set, and gets through a service only in that service's kernel.
 - A task moves exactly when the machine gives notice of a crossing, and the notice names the call that needed it.
+- A task that has the processor gets through a send at once and without crossing, whatever the reader and the mask are doing.
+- No queue has more than N waiting. A message is dropped or overwritten only when N are, and only in the way that its queue was declared.
+- A reader has work just while a message waits or its job is under way. It takes a message, in no time, before each job.
 
 These are proved for a whole run, through the code that the command calls (src/main.stet and src/tally.stet have the last two):
 - The clock skips ahead to the next event only when there's nothing to do.
-- In a run that finishes, each event that was given to the machine was handled exactly once in each kernel that has a handler for it. Each task finished exactly one job for each of its events, and nothing is left waiting. The machine gives up only at the largest time.
-- Every notice reaches the code that counts and prints, once and in order, before the machine goes on. Each crossing prints one line.
-- A summary is printed only for a run that finished. The counts behind its columns `Handled`, `Jobs` and `Strays` are exactly those of the notices.
+- In a run that finishes, each event that was given to the machine was handled exactly once in each kernel that has a handler for it. As many messages were read, dropped or overwritten as were sent to each queue. Each task finished exactly one job for each of its events, or for each message that it read, and nothing is left waiting. The machine gives up only at the largest time.
+- Every notice reaches the code that counts and prints, once and in order, before the machine goes on. Each crossing and each dropped message prints one line.
+- A summary is printed only for a run that finished. The counts behind its columns `Handled`, `Jobs`, `Strays`, `Sent`, `Read`, `Dropped` and `Overwritten` are exactly those of the notices.
 
-The queue that holds arrival times is also proved to give back just the times that were put in it, in order (src/arrivals.stet). How little memory it takes is only tested.
+The lists that hold arrival times and waiting messages are also proved to give back just what was put in them, in order (src/arrivals.stet and src/messages.stet), and an overwrite to discard only the oldest. That each message is given the right times, and how little memory these take, is only tested.
 
-The proofs begin with a script that has been read and an event that's given to the machine. They end at those counts and at the call that prints, and they say nothing of a run that panics or never ends. So the rest is only tested: reading scripts and events, timers, `--until`, ties between equal priorities, waits, responses and the other figures, the words of each line and the tables' layout, the exit code, and that a run ends without a panic. Two rules rest on the reading of scripts, which refuses any that would break them, and so they're only tested too: an ordinary task never enters the urgent kernel, and a task unmasks before it leaves the ordinary one or ends.
+The proofs begin with a script that has been read and an event that's given to the machine. They end at those counts and at the call that prints, and they say nothing of a run that panics or never ends. So the rest is only tested: reading scripts and events, timers, `--until`, ties between equal priorities, waits, responses and the other figures, the words of each line and the tables' layout, the exit code, and that a run ends without a panic. Four rules rest on the reading of scripts, which refuses any that would break them, and so they're only tested too: an ordinary task never enters the urgent kernel, it never sends to an urgent reader, queues form no loop, and a task unmasks before it leaves the ordinary kernel or ends.
 
-On random scripts with timers and `--until`, of up to 144 interrupts and 144 tasks, the command is compared with a plain model that goes a nanosecond at a time. That covers every line with and without `--trace`, every cell of the summary, and the exit code. Other tests take the ordinary work away, and check that no urgent handler's times change, and that if no task strays, no urgent job's do. At run time, each handler and job is checked to have an arrival time behind it.
+On random scripts with timers and `--until`, of up to 144 interrupts and 144 tasks, with and without queues and their readers, the command is compared with a plain model that goes a nanosecond at a time. That covers every line with and without `--trace`, every cell of the summary, and the exit code. Other tests take the ordinary work away, and check that no urgent handler's times change, and that if no task strays, no urgent job's do, even if it sends to an ordinary reader. At run time, each handler, job and message is checked to have an arrival time behind it, and each queue to have one reader.
 
 ## Size
 Events are read as a stream. Seven hours of a busy yard (16 million interrupts) take about 3.5 seconds and under 1 MB. The kernels' counters never grow, but an exact wait needs the arrival time of each event that's still waiting. Evenly spaced events share one entry, so 100 million ticks under one mask, or a burst of 10 million events at one instant, also take under 1 MB. Uneven ones take 12 bytes or more for each handler and task that they wait for: a backlog of 10 million uneven wheel events took 800 MB.
+
+A queue's memory goes by the messages that are waiting, and not by N or the length of the run. 100 million sends to a queue that overwrites took under 1 MB, and a backlog of 10 million uneven messages took 400 MB.
