@@ -1,19 +1,20 @@
 # Notes
 
 ## Open questions about the spec
-None.
+1. Should `mask INTERRUPT` hold back that interrupt's urgent handler too? The ticket "Mask just one interrupt" says that "no handler for that interrupt starts", but SPEC.md says that masking never delays an urgent interrupt (rule 1). For now that rule wins. With `mask wheel`, the urgent handler of `wheel` and its urgent tasks run as usual, and only its ordinary handler waits.
 
 ## Rules that must always hold
-1. The ordinary kernel never delays an urgent interrupt, however long it masks. Only other urgent handlers can.
+1. The ordinary kernel never delays an urgent interrupt, however long it masks, and even if it masks that interrupt by name. Only other urgent handlers can.
 2. The urgent kernel sees every event first, and nothing ordinary runs while it has work to do. If no task strays, ordinary tasks and interrupts never change when an urgent job ends.
-3. No ordinary handler starts while the ordinary kernel is masked.
-4. Once it unmasks, every deferred event is replayed, exactly once, before any ordinary task goes on.
+3. No ordinary handler starts under a plain `mask`, or under one that names its interrupt. A named mask holds back no other handler.
+4. After an `unmask`, every event that either kind of mask deferred is replayed, exactly once, before any ordinary task goes on.
 5. A task belongs to one kernel at a time, and a service runs only in its own kernel.
 6. Every crossing is reported, with the call that caused it, and none is made up.
 7. Reported times are exact, and are counted from the event's arrival, through any chain of queues. Only a message's wait counts from its send.
 8. Every message sent is either read exactly once, in order, or counted as dropped or overwritten. No queue ever has more than its N waiting.
 9. A send never waits and never crosses, however slow or masked the reader is.
 10. A valid script with no queue pays nothing for queues: its output doesn't mention them, and it runs as fast as without them.
+11. A valid script with no named mask pays nothing for named masks, in its output or its speed.
 
 ## Other rules
 - Of two tasks with the same priority, the one that's declared first is the higher, and preempts the other.
@@ -26,7 +27,7 @@ None.
 - Crossing, switching tasks, `mask`, `unmask`, `send`, taking a message and `end` take no time, and nor does passing on an event that has no urgent handler.
 - Steps that take no time go before the events that arrive at the same instant, and so does passing on an earlier event that has no urgent handler. Handlers start after all of that instant's events.
 - The replay after `unmask` counts toward the task's response, even if only `end` is left.
-- Masks don't nest. A script is refused if a task calls an urgent service or ends while it's masked, or if its kernel has no handler for its interrupt.
+- Masks don't nest, whether they're plain or named. A script is refused if a task calls an urgent service or ends while it's masked, or if its kernel has no handler for its interrupt.
 - A job that ends just at its deadline is on time. A late job runs to its end, and is reported then.
 - At one instant, timers tick in the order that they're declared, before the events from the file. With no events and no `--until`, only the ticks at 0 arrive.
 - Events and ticks at exactly the `--until` time arrive, and reading stops at the first later event. Nothing after that is checked, so an event that's out of order there is left out with no warning. All the work that's left then runs to its end, and every waiting message is read.
@@ -34,6 +35,12 @@ None.
 - Waiting events keep their arrival times, so that waits are exact, and memory grows with a backlog of uneven ones. For a queue it goes by the messages that are waiting, and not by N or the length of the run.
 - Times are whole nanoseconds, up to about 292 years. A finer or larger one is refused, as is a run that would go past the largest or start a handler at it, even one that takes 0ns. Only a mean is rounded, downward.
 - A bad line of events ends the run with no summary, though earlier incidents have been printed.
+
+### Named masks
+- `mask` takes one name at most, which has to be an interrupt that's declared above, and not a queue. `unmask` takes none.
+- It may name an interrupt that has no ordinary handler. Then it defers nothing, but it still keeps other ordinary tasks out, and can make a task stray.
+- Other interrupts' ordinary handlers go ahead of the task that masked, and aren't counted as deferred. The ordinary tasks that they wake wait for the `unmask` and its replay.
+- The named interrupt's event is deferred if the mask is on when the urgent kernel has finished with it, as with a plain `mask`.
 
 ### Queues
 - A queue has one reader, and shares its name with no interrupt or other queue. It may share it with a task or a service.
