@@ -59,6 +59,26 @@ pub fn Bitmap.lowest(self) -> Size? {
   none
 }
 
+// Returns what `lowest` would if `skipped` were removed.
+pub fn Bitmap.lowest_except(self, skipped: Int) -> Size? {
+  require 0 <= skipped < @capacity
+  claim if result is some(n) { @has(n) and n != skipped }
+  claim every n in 0..(result else @capacity) { n == skipped or not @has(n) }
+
+  own = skipped / 64
+  own_word = without_bit(@words[own], skipped % 64)
+  for group, nonzero_words in @summary {
+    is_emptied = group == own / 64 and own_word == 0
+    candidates = if is_emptied { without_bit(nonzero_words, own % 64) } else { nonzero_words }
+    if candidates != 0 {
+      at = 64 * group + lowest_bit(candidates)
+      return 64 * at + lowest_bit(if at == own { own_word } else { @words[at] })
+    }
+  }
+
+  none
+}
+
 type Bit = Int where 0 <= it < 64
 
 fn with_bit(word: u64, bit: Bit) -> u64 {

@@ -18,6 +18,9 @@ test "a bitmap agrees with a plain set" (changes: List<Change>) {
     }
 
     expect bitmap.lowest() == plain.keys().min()
+    for skipped in edges {
+      expect bitmap.lowest_except(skipped) == plain.keys().filter(n => n != skipped).min()
+    }
   }
 }
 
@@ -27,6 +30,7 @@ test "a full bitmap empties in order" {
   for n in reverse 0..capacity { bitmap.add(n) }
   for n in 0..capacity {
     expect bitmap.lowest() == n
+    expect bitmap.lowest_except(n) == if n + 1 < capacity { some(n + 1) } else { none }
     bitmap.remove(n)
   }
 
