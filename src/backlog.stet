@@ -28,6 +28,16 @@ pub fn Backlog.next(self) -> Line? {
   @pending.lowest()
 }
 
+// Returns the lowest line other than `skipped` that has an event waiting.
+pub fn Backlog.next_except(self, skipped: Line) -> Line? {
+  claim if result is some(line) { @count(line) > 0 and line != skipped }
+  claim every line: Line {
+    if @count(line) != 0 and line != skipped { result is some(next) and next <= line }
+  }
+
+  @pending.lowest_except(skipped)
+}
+
 pub fn Backlog.post(edit self, line: Line) {
   claim every other: Line {
     @count(other) == (old self).count(other) + Int(other == line)

@@ -3,7 +3,7 @@
 import ./backlog { Line }
 import ./kernel { Kernel, PerKernel }
 import ./nanos { Nanos }
-import ./pipeline { Pipeline }
+import ./pipeline { Mask, Pipeline }
 import ./scheduler { Scheduler }
 import ./script { Action, Fate, QueueId, Script, TaskId }
 
@@ -43,7 +43,7 @@ pub type Machine {
 }
   claim @scheduler.members.size == @script.tasks.size and @positions.size == @script.tasks.size
   claim @mailboxes.size == @script.queues.size
-  claim @pipeline.is_masked == (@masked_by is not none)
+  claim (@pipeline.mask is none) == (@masked_by is none)
   claim every kernel: Kernel {
     if @pipeline.stages.of(kernel).running is none { @handler_spent.of(kernel) == 0 }
   }
@@ -123,7 +123,7 @@ fn Machine.receive(edit self, time: Nanos, line: Line) {
 // Runs the machine until it has no work left.
 pub fn Machine.drain<E>(edit self, tell: fn(Machine, Notice) fails E) {
   claim if succeeds {
-    not @pipeline.is_masked
+    @pipeline.mask is none
       and (every kernel: Kernel, line: Line { @owed(kernel, line) == 0 })
       and every member in @scheduler.members { member.jobs == 0 }
   }
@@ -166,10 +166,10 @@ inline fn Machine.activity(self) -> Activity {
     }
   }
 
-  // Unless the ordinary kernel is masked, its events go before its tasks, and are never left
-  // behind.
+  // Unless a mask holds them back, the ordinary kernel's events go before its tasks, and are never
+  // left behind.
   claim every line: Line {
-    if @owed(:ordinary, line) > 0 and not @pipeline.is_masked {
+    if @owed(:ordinary, line) > 0 and not @pipeline.holds_back(line) {
       match result {
         :handler(_, _) => true
         :task(task) => task < @scheduler.members.size and @scheduler.members[task].kernel == :urgent
@@ -181,7 +181,9 @@ inline fn Machine.activity(self) -> Activity {
   // Within a kernel, handlers go before tasks, and the lowest line or the first task goes first.
   // Only the mask changes that.
   claim if result is :handler(kernel, line) and @running(kernel) is none {
-    every lower in 0..line { @owed(kernel, lower) == 0 }
+    every lower in 0..line {
+      @owed(kernel, lower) == 0 or (kernel == :ordinary and @pipeline.holds_back(lower))
+    }
   }
 
   claim if result is :task(task) and task != @masked_by {
@@ -194,7 +196,7 @@ inline fn Machine.activity(self) -> Activity {
   if @scheduler.next(:urgent) is some(task) { return :task(task) }
   if @pipeline.due(:ordinary) is some(line) { return :handler(:ordinary, line) }
 
-  // The ordinary kernel doesn't switch tasks while it's masked.
+  // The ordinary kernel doesn't switch tasks under a mask of either kind.
   if (@masked_by else @scheduler.next(:ordinary)) is some(task) { :task(task) } else { :idle }
 }
 
@@ -232,8 +234,9 @@ fn Machine.step(edit self, limit: Nanos) -> Outcome {
       and every task: TaskId { @stood_still_if_ordinary(old self, task) }
   }
 
-  // No ordinary task moves until the replay's last handler has ended.
-  claim if (old self).has_events(:ordinary) and not old @pipeline.is_masked {
+  // No ordinary task moves until the replay's last handler has ended. Nor does the one that masked,
+  // while there's a handler to run for an interrupt that it didn't mask.
+  claim if (old self).has_unmasked_events() {
     every task: TaskId { @stood_still_if_ordinary(old self, task) }
   }
 
@@ -272,12 +275,13 @@ fn Machine.step(edit self, limit: Nanos) -> Outcome {
     @script.interrupts.get(line)?.handler_time.urgent is not none
   }
 
-  // No ordinary handler starts under the mask, which only a task's mask and unmask steps change.
-  claim if result is :noticed(:started(:ordinary, _)) { not old @pipeline.is_masked }
-  claim @pipeline.is_masked == match result {
-    :noticed(:masked(_)) => true
-    :noticed(:unmasked(_)) => false
-    else => old @pipeline.is_masked
+  // No ordinary handler starts under a mask that covers it, and only a task's mask and unmask steps
+  // change the mask.
+  claim if result is :noticed(:started(:ordinary, line)) { not (old @pipeline).holds_back(line) }
+  claim @pipeline.mask == match result {
+    :noticed(:masked(_)) => some(Mask.all)
+    :noticed(:unmasked(_)) => none
+    else => old @pipeline.mask
   }
 
   claim @masked_by == match result {
@@ -415,13 +419,13 @@ inline fn Machine.step_task(edit self, task: TaskId, limit: Nanos) -> Outcome {
     :mask => {
       position.step += 1
       @masked_by = task
-      @pipeline.set_masked(true)
+      @pipeline.set_mask(Mask.all)
       note(edit @history, :masked(task))
     }
     :unmask => {
       position.step += 1
       @masked_by = none
-      @pipeline.set_masked(false)
+      @pipeline.set_mask(none)
       note(edit @history, :unmasked(task))
     }
     :end => {
@@ -544,6 +548,13 @@ spec fn Machine.running(self, kernel: Kernel) -> Line? { @pipeline.stages.of(ker
 
 spec fn Machine.has_events(self, kernel: Kernel) -> Bool {
   @running(kernel) is not none or any line: Line { @owed(kernel, line) > 0 }
+}
+
+// An ordinary handler is running, or an event that no mask holds back is waiting for one.
+spec fn Machine.has_unmasked_events(self) -> Bool {
+  @running(:ordinary) is not none or any line: Line {
+    @owed(:ordinary, line) > 0 and not @pipeline.holds_back(line)
+  }
 }
 
 spec fn Machine.has_urgent_work(self) -> Bool {

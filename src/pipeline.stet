@@ -1,13 +1,16 @@
 // The interrupt pipeline. Every event enters the urgent kernel's stage, and when its handler there
 // has finished, it may be passed on to the ordinary kernel's stage. The ordinary kernel can't reach
-// the hardware's mask. It only has a flag, which holds events back in its own stage.
+// the hardware's mask. It only has a mask of its own, which holds events back in its own stage.
 import ./backlog { Backlog, Line }
 import ./kernel { Kernel, PerKernel }
 
 // A kernel's handlers run one at a time. `running` is the line of the one that has begun.
 pub data Stage { waiting: Backlog, running: Line? = none }
 
-pub type Pipeline { pub readonly stages: PerKernel<Stage>, pub readonly is_masked: Bool = false }
+// The lines whose ordinary handlers may not start.
+pub type Mask = all | only(Line)
+
+pub type Pipeline { pub readonly stages: PerKernel<Stage>, pub readonly mask: Mask? = none }
 
 pub fn Pipeline.new(line_count: Size) -> Pipeline {
   claim every kernel: Kernel, line: Line { result.owed(kernel, line) == 0 }
@@ -31,25 +34,40 @@ pub fn Pipeline.raise(edit self, line: Line) {
   @stages.urgent.waiting.post(line)
 }
 
-// Sets or clears the ordinary kernel's flag, and does nothing else.
-pub fn Pipeline.set_masked(edit self, is_masked: Bool) {
-  claim @is_masked == is_masked and identical(@stages, old @stages)
+// Sets or clears the ordinary kernel's mask, and does nothing else.
+pub fn Pipeline.set_mask(edit self, mask: Mask?) {
+  claim @mask == mask and identical(@stages, old @stages)
 
-  @is_masked = is_masked
+  @mask = mask
+}
+
+// Whether the mask keeps a line's ordinary handler from starting.
+pub fn Pipeline.holds_back(self, line: Line) -> Bool {
+  match @mask {
+    none => false
+    some(:all) => true
+    some(:only(named)) => named == line
+  }
 }
 
 // Returns the line of the handler that a kernel is running, or else of the one that it should
 // start.
 pub fn Pipeline.due(self, kernel: Kernel) -> Line? {
-  // The flag never hides an event from the urgent kernel, and only the flag hides one at all.
+  // The mask never hides an event from the urgent kernel, and only the mask hides one at all.
   claim every line: Line {
-    if @owed(kernel, line) > 0 and (kernel == :urgent or not @is_masked) { result is not none }
+    if @owed(kernel, line) > 0 and (kernel == :urgent or not @holds_back(line)) {
+      result is not none
+    }
   }
 
   stage = @stages.of(kernel)
   if stage.running is some(line) { return line }
-  if kernel == :ordinary and @is_masked { return none }
-  stage.waiting.next()
+  if kernel == :urgent { return stage.waiting.next() }
+  match @mask {
+    none => stage.waiting.next()
+    some(:all) => none
+    some(:only(line)) => stage.waiting.next_except(line)
+  }
 }
 
 // Begins the handler for one of the events that wait on a line.

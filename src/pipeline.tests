@@ -18,15 +18,30 @@ test "masking hides nothing from the urgent kernel, and unmasking replays it all
   lines: List<SomeLine>,
 ) {
   var pipeline = Pipeline(130)
-  pipeline.set_masked(true)
+  pipeline.set_mask(Mask.all)
   for line in lines {
     pipeline.raise(line)
     expect pipeline.serve(:urgent) == [line]
     expect pipeline.serve(:ordinary).is_empty()
   }
 
-  pipeline.set_masked(false)
+  pipeline.set_mask(none)
   expect pipeline.serve(:ordinary) == lines.sorted()
+}
+
+test "a mask of one line hides only that, and only from the ordinary kernel" (
+  lines: List<SomeLine>,
+  named: SomeLine,
+) {
+  var pipeline = Pipeline(130)
+  pipeline.set_mask(Mask.only(named))
+  events = lines + [named, named]
+  for line in events { pipeline.raise(line) }
+  expect pipeline.serve(:urgent) == events.sorted()
+  expect pipeline.serve(:ordinary) == events.filter(line => line != named).sorted()
+
+  pipeline.set_mask(none)
+  expect pipeline.serve(:ordinary) == events.filter(line => line == named)
 }
 
 test "a count that wouldn't fit in 16 bits is replayed exactly" {

@@ -61,7 +61,8 @@ pub fn detail(machine: Machine, notice: Notice, elapsed: Nanos) -> Text? {
 }
 
 fn is_deferred(machine: Machine, line: Line) -> Bool {
-  machine.pipeline.is_masked and machine.script.interrupts[line].handler_time.ordinary is not none
+  machine.pipeline.holds_back(line)
+    and machine.script.interrupts[line].handler_time.ordinary is not none
 }
 
 fn waiting(machine: Machine, line: Line) -> Int {

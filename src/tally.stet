@@ -34,7 +34,7 @@ pub fn Times.mean(self) -> Nanos {
 // What one kernel did with one interrupt.
 pub data HandlerTally {
   received: Size = 0,
-  deferred: Size = 0,  // received under the mask
+  deferred: Size = 0,  // received under a mask that holds it back
   most_waiting: Size = 0,
   waits: Times = Times {},  // from an event's arrival until its handler starts
   waiting: Arrivals = Arrivals(),
@@ -140,7 +140,7 @@ fn Tally.finish_handler(edit self, kernel: Kernel, line: Line, machine: Machine)
   interrupt = machine.script.interrupts[line]
   for task in interrupt.wakes.of(kernel) { @tasks[task].jobs.push(arrival) }
   if kernel == :urgent and interrupt.handler_time.ordinary is not none {
-    @handlers[line].ordinary.receive(arrival, is_deferred: machine.pipeline.is_masked)
+    @handlers[line].ordinary.receive(arrival, is_deferred: machine.pipeline.holds_back(line))
   }
 }
 
