@@ -11,7 +11,7 @@ pub type Notice =
   | arrived(Line)
   | started(Kernel, Line)  // a handler
   | handled(Kernel, Line)
-  | masked(TaskId)
+  | masked(TaskId, Mask)
   | unmasked(TaskId)
   | crossed(task: TaskId, to: Kernel, step: Size)
   | sent(task: TaskId, step: Size, queue: QueueId, fate: Fate)
@@ -279,13 +279,13 @@ fn Machine.step(edit self, limit: Nanos) -> Outcome {
   // change the mask.
   claim if result is :noticed(:started(:ordinary, line)) { not (old @pipeline).holds_back(line) }
   claim @pipeline.mask == match result {
-    :noticed(:masked(_)) => some(Mask.all)
+    :noticed(:masked(_, mask)) => some(mask)
     :noticed(:unmasked(_)) => none
     else => old @pipeline.mask
   }
 
   claim @masked_by == match result {
-    :noticed(:masked(task)) => some(task)
+    :noticed(:masked(task, _)) => some(task)
     :noticed(:unmasked(_)) => none
     else => old @masked_by
   }
@@ -416,11 +416,11 @@ inline fn Machine.step_task(edit self, task: TaskId, limit: Nanos) -> Outcome {
       position.step += 1
       @send(task, position.step - 1, queue)
     }
-    :mask => {
+    :mask(mask) => {
       position.step += 1
       @masked_by = task
-      @pipeline.set_mask(Mask.all)
-      note(edit @history, :masked(task))
+      @pipeline.set_mask(mask)
+      note(edit @history, :masked(task, mask))
     }
     :unmask => {
       position.step += 1
@@ -604,7 +604,7 @@ spec fn Machine.only_handler_ran(
 spec fn Machine.only_task_ran(self, before: Machine, task: TaskId, outcome: Outcome) -> Bool {
   is_its_outcome = match outcome {
     :paused | :worked => true
-    :noticed(:masked(id) | :unmasked(id) | :crossed(id, _, _) | :finished(id)) => id == task
+    :noticed(:masked(id, _) | :unmasked(id) | :crossed(id, _, _) | :finished(id)) => id == task
     :noticed(:sent(id, _, _, _)) => id == task
     :noticed(:read(queue)) => before.next_read(task) == queue
     :noticed(:arrived(_) | :started(_, _) | :handled(_, _)) => false
@@ -636,7 +636,7 @@ spec fn Machine.needs(self, task: TaskId) -> Kernel? {
   match try @action(task) {
     :compute(_) | :send(_) => none
     :service(kernel, _) => kernel
-    :mask | :unmask => Kernel.ordinary
+    :mask(_) | :unmask => Kernel.ordinary
     :end => declared.home
   }
 }
@@ -678,7 +678,9 @@ spec fn Machine.task_followed_its_script(
       to.step == from.step and to.spent == from.spent + elapsed and to.spent < time
     (:compute(time) | :service(_, time), :worked) =>
       to.step == from.step + 1 and to.spent == 0 and from.spent + elapsed == time
-    (:mask, :noticed(:masked(_))) | (:unmask, :noticed(:unmasked(_))) =>
+    (:mask(wanted), :noticed(:masked(_, mask))) =>
+      mask == wanted and to.step == from.step + 1 and to.spent == from.spent and elapsed == 0
+    (:unmask, :noticed(:unmasked(_))) =>
       to.step == from.step + 1 and to.spent == from.spent and elapsed == 0
     (:send(queue), :noticed(:sent(_, step, target, _))) => step == from.step
       and target == queue

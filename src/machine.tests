@@ -70,6 +70,40 @@ test "an urgent task that masks has strayed, and can't hold off an urgent handle
   expect times_of(:started(:urgent, wheel), notices) == [0, 10]
 }
 
+test "masking an interrupt by name holds back its ordinary handler, and not its urgent work" {
+  script = """
+    interrupt wheel urgent 2ns ordinary 3ns
+    interrupt key ordinary 1ns
+    task brake urgent on wheel
+      compute 5ns
+    end
+    task payroll ordinary on key
+      mask wheel
+      compute 100ns
+      unmask
+    end
+    """
+  notices = timeline(script, [(0, 1), (50, wheel)])
+  expect times_of(:started(:urgent, wheel), notices) == [50]
+  expect times_of(:finished(0), notices) == [57]
+  expect times_of(:started(:ordinary, wheel), notices) == [108]
+  expect times_of(:finished(1), notices) == [111]
+}
+
+test "naming an interrupt with no ordinary handler defers nothing, but keeps other tasks out" {
+  script = office + """
+    task quiet ordinary on disk
+      mask wheel
+      compute 20ns
+      unmask
+    end
+    """
+  notices = timeline(script, [(0, disk), (5, wheel), (10, key)])
+  expect times_of(:started(:urgent, wheel), notices) == [5]
+  expect times_of(:started(:ordinary, key), notices) == [10]
+  expect times_of(:unmasked(1), notices) == [26] and times_of(:masked(0, :all), notices) == [26]
+}
+
 test "a job whose work ends just as an event arrives has finished" {
   script = office + "task brake urgent on wheel priority 1\ncall grip\nend"
   expect times_of(:finished(0), timeline(script, [(0, wheel), (7, wheel)])) == [7, 14]
@@ -146,7 +180,8 @@ fn describe(script: Script, notice: Notice) -> Text {
     :arrived(line) => "i{line} arrived"
     :started(kernel, line) => "i{line} started {kernel.name}"
     :handled(kernel, line) => "i{line} handled {kernel.name}"
-    :masked(task) => "{script.tasks[task].name} masked"
+    :masked(task, :all) => "{script.tasks[task].name} masked"
+    :masked(task, :only(line)) => "{script.tasks[task].name} masked i{line}"
     :unmasked(task) => "{script.tasks[task].name} unmasked"
     :crossed(task, to, step) =>
       "{script.tasks[task].name} crossed to {to.name} for {script.tasks[task].steps[step].call}"

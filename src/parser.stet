@@ -187,7 +187,7 @@ fn Parser.read_step(edit self, take open: OpenTask, words: [Str], line_number: I
   action = @read_action(words)
   if open.refusal(action) is some(message) { fail Mistake { message } }
   open.task.steps.push(Step { action, call: words.join(" "), line_number })
-  if action is :mask | :unmask { open.is_masked = action is :mask }
+  if action is :mask(_) | :unmask { open.is_masked = action is :mask(_) }
   if action is :end { @tasks[open.task.name] = open.task } else { @open = open }
 }
 
@@ -204,11 +204,17 @@ fn Parser.read_action(self, words: [Str]) -> Action {
         else fail Mistake { message: "no queue {name} is declared above" }
       :send(queue)
     }
-    ["mask"] => :mask
+    ["mask"] => :mask(:all)
+    ["mask", name] => {
+      some(:interrupt(line)) = @sources.get(name)
+        else fail Mistake { message: "no interrupt {name} is declared above" }
+      :mask(:only(line))
+    }
+    ["mask", ..] => fail Mistake { message: "mask takes one name at most: {words[1..].join(" ")}" }
     ["unmask"] => :unmask
     ["end"] => :end
     else => fail Mistake {
-      message: "expected compute TIME, call SERVICE, send QUEUE, mask, unmask or end",
+      message: "expected compute TIME, call SERVICE, send QUEUE, mask [INTERRUPT], unmask or end",
     }
   }
 }
@@ -220,7 +226,7 @@ fn OpenTask.refusal(self, action: Action) -> Str? {
     :service(:urgent, _) if @task.home == :ordinary =>
       "an ordinary task can't call an urgent service"
     :service(:urgent, _) if @is_masked => "unmask before calling an urgent service"
-    :mask if @is_masked => "this task has already masked"
+    :mask(_) if @is_masked => "this task has already masked"
     :unmask if not @is_masked => "this task hasn't masked"
     :end if @is_masked => "unmask before the end"
     else => none

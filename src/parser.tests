@@ -112,8 +112,8 @@ test "mistakes in queues and their readers" {
 test "mistakes in steps" {
   task = "task t urgent on wheel\n"
   expect_refused(
-    task + "jump",
-    "expected compute TIME, call SERVICE, send QUEUE, mask, unmask or end",
+    task + each("jump", "mask tick\nunmask tick"),
+    "expected compute TIME, call SERVICE, send QUEUE, mask [INTERRUPT], unmask or end",
   )
   expect_refused(task + "call print", "no service print is declared above")
   expect_refused(task + "send notes", "no queue notes is declared above")
@@ -126,6 +126,22 @@ test "mistakes in steps" {
     "task t ordinary on tick\ncall grip",
     "an ordinary task can't call an urgent service",
   )
+}
+
+test "a named mask needs one interrupt" {
+  task = "queue notes holds 1\ntask t urgent on wheel\n"
+  name = each("tape", "notes", "log", "t")
+  expect_refused(task + "mask {name}", "no interrupt {name} is declared above")
+  expect_refused(task + "mask tick wheel", "mask takes one name at most: tick wheel")
+  expect_refused(task + "mask tick tick", "mask takes one name at most: tick tick")
+}
+
+test "what's refused with a plain mask is refused with a named one" {
+  task = "task t urgent on wheel\n" + each("mask\n", "mask tick\n", "mask wheel\n")
+  expect_refused(task + each("mask", "mask tick", "mask wheel"), "this task has already masked")
+  expect_refused(task + "end", "unmask before the end")
+  expect_refused(task + "call grip", "unmask before calling an urgent service")
+  expect_refused(task + "unmask\nunmask", "this task hasn't masked")
 }
 
 test "an ordinary task can't send to an urgent reader, whichever is declared first" {

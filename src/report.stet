@@ -46,7 +46,8 @@ pub fn detail(machine: Machine, notice: Notice, elapsed: Nanos) -> Text? {
     :handled(kernel, line) if interrupts[line].handler_time.of(kernel) is not none =>
       "{interrupts[line].name}'s {kernel.name} handler ended"
     :started(_, _) | :handled(_, _) | :crossed(_, _, _) | :sent(_, _, _, :dropped) => none
-    :masked(task) => "{tasks[task].name} masked"
+    :masked(task, :all) => "{tasks[task].name} masked"
+    :masked(task, :only(line)) => "{tasks[task].name} masked {interrupts[line].name}"
     :unmasked(task) => "{tasks[task].name} unmasked{replay_list(machine)}"
     :sent(task, _, queue, :queued) =>
       "{tasks[task].name} sent to {queues[queue].name}: {machine.mailboxes[queue].waiting} waiting"

@@ -2,6 +2,7 @@
 import ./backlog { Line }
 import ./kernel { Kernel, PerKernel }
 import ./nanos { Nanos }
+import ./pipeline { Mask }
 
 // A task's position in `Script.tasks`. Lower ones run first.
 pub type TaskId = Size
@@ -106,7 +107,13 @@ pub spec fn Task.is_on(self, kernel: Kernel, line: Int) -> Bool {
 // `call` is how a report names the step.
 pub data Step { action: Action, call: Text, line_number: Int }
 
-pub type Action = compute(Nanos) | service(Kernel, Nanos) | send(QueueId) | mask | unmask | end
+pub type Action =
+  | compute(Nanos)
+  | service(Kernel, Nanos)
+  | send(QueueId)
+  | mask(Mask)
+  | unmask
+  | end
 
 // Returns the kernel that a task has to be in for this action, or none if either will do. At its
 // end a task waits for its next event, which is a service of its home kernel.
@@ -114,7 +121,7 @@ pub fn Action.kernel(self, home: Kernel) -> Kernel? {
   match self {
     :compute(_) | :send(_) => none
     :service(kernel, _) => kernel
-    :mask | :unmask => Kernel.ordinary
+    :mask(_) | :unmask => Kernel.ordinary
     :end => home
   }
 }

@@ -114,7 +114,7 @@ pub fn Tally.record(edit self, machine: Machine, notice: Notice) -> Nanos {
     }
     :read(queue) => return @read_message(queue, machine)
     :finished(task) => return @finish_job(task, machine)
-    :crossed(_, :urgent, _) | :masked(_) | :unmasked(_) => {}
+    :crossed(_, :urgent, _) | :masked(_, _) | :unmasked(_) => {}
   }
 
   0
