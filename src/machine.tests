@@ -191,8 +191,13 @@ fn describe(script: Script, notice: Notice) -> Text {
   }
 }
 
-test "the machine does just what the plain model does" (seed: u32) {
+fn each_kind_of_yard(seed: Int) -> Yard {
   yard = each(random_yard(seed), random_yard(seed).with_queues(seed))
+  each(yard, yard.with_named_masks(seed))
+}
+
+test "the machine does just what the plain model does" (seed: u32) {
+  yard = each_kind_of_yard(seed)
   script = parser.parse(yard.script())
   expect yard.timeline().map(((time, notice)) => "{time}: {describe(script, notice)}")
     == model.run(yard).log
@@ -203,7 +208,7 @@ fn Yard.urgent_handlers(self) -> List<(Nanos, Notice)> {
 }
 
 test "urgent handlers run at the same times as on a computer with no tasks" (seed: u32) {
-  yard = each(random_yard(seed), random_yard(seed).with_queues(seed))
+  yard = each_kind_of_yard(seed)
   var bare = Yard { ..yard, tasks: [], queues: [] }
   for edit times in bare.handlers {
     times[1] = if times[0] is none { 0 } else { none }
@@ -220,7 +225,7 @@ test "urgent handlers run at the same times as on a computer with no tasks" (see
 }
 
 test "if no task strays, urgent jobs end at the same times with no ordinary work" (seed: u32) {
-  yard = random_yard(seed)
+  yard = each(random_yard(seed), random_yard(seed).with_named_masks(seed))
   var urgent = yard.tasks.filter(task => task.home == 0)
   for edit task in urgent {
     task.ops.retain(op => op is :compute(_) | :call(0, _) | :end)
@@ -236,6 +241,7 @@ test "nor do sends to ordinary readers move an urgent job, however slow or maske
   seed: u32,
 ) {
   var yard = random_yard(seed).with_queues(seed)
+  if each(false, true) { yard = yard.with_named_masks(seed) }
   for edit task in yard.tasks {
     if task.home == 0 {
       task.ops.retain(op => op is :compute(_) | :call(0, _) | :send(_) | :end)

@@ -215,6 +215,15 @@ test "so are those of a large yard with queues" (seed: u32) with scenarios {
   expect_plain_output(large_yard(seed).with_queues(seed))
 }
 
+test "so are those of a yard with named masks" (seed: u32) with scenarios {
+  yard = each(random_yard(seed), random_yard(seed).with_queues(seed))
+  expect_plain_output(yard.with_named_masks(seed))
+}
+
+test "so are those of a large yard with named masks" (seed: u32) with scenarios {
+  expect_plain_output(large_yard(seed).with_named_masks(seed))
+}
+
 fn refusal(message: Str) -> CommandResult {
   CommandResult { exit_code: 2, stderr: "two-kernels: {message}\n" }
 }

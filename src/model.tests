@@ -45,6 +45,7 @@ pub data Model {
   queues: List<List<Event>> = [[], []],
   handlers: List<Handler?> = [none, none],
   masker: Int? = none,
+  masked_lines: List<Int> = [],
   held_back: List<Int> = [],  // the line of each event that this mask has deferred
   log: List<Text> = [],
   trace: List<TraceLine> = [],
@@ -105,18 +106,23 @@ fn Model.show(edit self, take text: Text, is_incident: Bool = false) {
 
 fn Model.enqueue(edit self, kernel: Int, event: Event) {
   @queues[kernel].push(event)
+  is_held = @is_held(kernel, event)
   edit record = @handler_records[event.line][kernel]
   record.received += 1
-  if kernel == 1 and @masker is not none { record.deferred += 1 }
+  if is_held { record.deferred += 1 }
   waiting = @queues[kernel].count(other => other.line == event.line)
   record.most_waiting = max(record.most_waiting, waiting)
 }
 
+fn Model.is_held(self, kernel: Int, event: Event) -> Bool {
+  kernel == 1 and @masked_lines.has(event.line)
+}
+
 fn Model.turn(self) -> Turn {
   for kernel in 0..2 {
-    if kernel == 1 and @masker is some(task) { return :task(task) }
     if @handlers[kernel] is not none { return :handler(kernel) }
-    if not @queues[kernel].is_empty() { return :start(kernel) }
+    if @queues[kernel].any(event => not @is_held(kernel, event)) { return :start(kernel) }
+    if kernel == 1 and @masker is some(task) { return :task(task) }
     var best: Int? = none
     for id, state in @tasks {
       if state.kernel != kernel or not @has_work(id) { continue }
@@ -139,7 +145,8 @@ fn Model.has_work(self, id: Int) -> Bool {
 }
 
 fn Model.first_in_queue(self, kernel: Int) -> Int {
-  @queues[kernel].find_min_by(event => (event.line, event.arrival)) else panic("empty")
+  @queues[kernel].find_min_by(event => (@is_held(kernel, event), event.line, event.arrival))
+    else panic("empty")
 }
 
 // This is false if the next event is only to be passed on.
@@ -178,7 +185,7 @@ fn Model.finish_handler_if_done(edit self, kernel: Int) {
 
   is_passed_on = kernel == 0 and @yard.handlers[event.line][1] is not none
   if is_passed_on { @enqueue(1, event) }
-  if is_passed_on and @masker is not none {
+  if is_passed_on and @is_held(1, event) {
     @held_back.push(event.line)
     @show("i{event.line} was deferred: {@held_back.count(line => line == event.line)} waiting")
   } else if @yard.handlers[event.line][kernel] is not none {
@@ -196,7 +203,7 @@ fn Model.try_instant_step(edit self, id: Int) -> Bool {
   needed = match op {
     :compute(_) | :send(_) => @tasks[id].kernel
     :call(kernel, _) => kernel
-    :mask | :unmask => 1
+    :mask(_) | :unmask => 1
     :end => @yard.tasks[id].home
   }
 
@@ -213,13 +220,21 @@ fn Model.try_instant_step(edit self, id: Int) -> Bool {
   match op {
     :compute(time) | :call(_, time) => if @tasks[id].spent < time { return false }
     :send(queue) => @send(id, queue)
-    :mask => {
+    :mask(named) => {
       @masker = id
-      @say("t{id} masked")
-      @show("t{id} masked")
+      @masked_lines = List.filled_by(@yard.handlers.size, line => line)
+      var text = "t{id} masked"
+      if named is some(line) {
+        @masked_lines = [line]
+        text += " i{line}"
+      }
+
+      @say(text)
+      @show(text)
     }
     :unmask => {
       @masker = none
+      @masked_lines.clear()
       @say("t{id} unmasked")
       @show_replay(id)
     }

@@ -4,7 +4,13 @@ import random { Rng }
 // Index 0 of a pair is the urgent kernel, and 1 is the ordinary one.
 pub const kernel_names: List<Text> = ["urgent", "ordinary"]
 
-pub type Op = compute(Int) | call(kernel: Int, time: Int) | send(queue: Int) | mask | unmask | end
+pub type Op =
+  | compute(Int)
+  | call(kernel: Int, time: Int)
+  | send(queue: Int)
+  | mask(line: Int?)  // none for a plain mask
+  | unmask
+  | end
 
 pub type Cause = event(line: Int) | message(queue: Int)
 
@@ -66,6 +72,23 @@ pub fn Yard.with_queues(take self, seed: Int) -> Yard {
   self
 }
 
+// Returns the yard with a name on most of its masks. Half of those are of a timer, if there is one,
+// so that they hold something back even among many interrupts.
+pub fn Yard.with_named_masks(take self, seed: Int) -> Yard {
+  var rng = random.new(seed + (1 << 32))
+  lines = List.filled_by(@handlers.size, line => line)
+  timers = lines.filter(line => @timers[line] is not none)
+  for edit task in @tasks {
+    for edit op in task.ops {
+      if op is not :mask(_) or rng.chance(0.25) { continue }
+      is_timer = not timers.is_empty() and rng.chance(0.5)
+      op = :mask(if is_timer { rng.choice(timers) } else { rng.choice(lines) })
+    }
+  }
+
+  self
+}
+
 pub fn Yard.reader(self, queue: Int) -> Int {
   @tasks.find_where(task => task.cause == :message(queue)) else panic("it has no reader")
 }
@@ -120,7 +143,7 @@ fn random_task(home: Int, cause: Cause, edit rng: Rng) -> YardTask {
   for _ in 0..rng.below(7) {
     match rng.below(4) {
       0 => {
-        ops.push(if is_masked { :unmask } else { :mask })
+        ops.push(if is_masked { :unmask } else { :mask(none) })
         is_masked = not is_masked
       }
       1 if home == 0 and not is_masked => ops.push(:call(0, rng.below(longest_service + 1)))
@@ -140,7 +163,8 @@ pub fn Op.text(self) -> Text {
     :compute(time) => "compute {time}ns"
     :call(kernel, time) => "call {kernel_names[kernel]}{time}"
     :send(queue) => "send q{queue}"
-    :mask => "mask"
+    :mask(none) => "mask"
+    :mask(some(line)) => "mask i{line}"
     :unmask => "unmask"
     :end => "end"
   }
