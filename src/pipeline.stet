@@ -51,8 +51,8 @@ pub fn Pipeline.holds_back(self, line: Line) -> Bool {
 }
 
 // Returns the line of the handler that a kernel is running, or else of the one that it should
-// start.
-pub fn Pipeline.due(self, kernel: Kernel) -> Line? {
+// start. As a call, this would slow every run by a twentieth.
+pub inline fn Pipeline.due(self, kernel: Kernel) -> Line? {
   // The mask never hides an event from the urgent kernel, and only the mask hides one at all.
   claim every line: Line {
     if @owed(kernel, line) > 0 and (kernel == :urgent or not @holds_back(line)) {
