@@ -34,6 +34,18 @@ test "the example, cured with a queue, meets its deadlines" with scenarios {
   })
 }
 
+test "if the example's payroll masks only clerk, the clock never waits" with scenarios {
+  with_tool(() => {
+    write_file("named", yard_script.replace("  mask\n", "  mask clerk\n"))
+    result = run_command("named events")
+    rows = summary_rows(result.stdout.lines())
+    expect rows.has("clock ordinary 58 58 0 1 0ns 0ns 0ns")
+
+    // Other ordinary tasks still wait, and so does one that has strayed.
+    expect result.exit_code == 1 and rows.has("route urgent 3 3 1 451us 12.233666ms 35.799ms 2ms")
+  })
+}
+
 test "straying alone doesn't change the exit code" with scenarios {
   with_tool(() => {
     result = run_command("yard events --until 50ms")

@@ -11,14 +11,28 @@ awk 'BEGIN {
     print "task t" i " urgent on i" i " deadline 4us\n compute 3us\nend"
   }
 }' > storm
-awk 'BEGIN {
-  print "0s start"
-  for (n = 1; n <= 2000000; n++) printf "%dus i%d\n", 10 * n, (n * 7) % 5000
-}' | "$PROGRAM" storm - > report
+storm_events() {
+  awk 'BEGIN {
+    print "0s start"
+    for (n = 1; n <= 2000000; n++) printf "%dus i%d\n", 10 * n, (n * 7) % 5000
+  }'
+}
+storm_events | "$PROGRAM" storm - > report
 
 count() { grep -Ec "$1" report; }
 [ "$(count '^i[0-9]+ +urgent +400 +400 +0 +1 +0ns +0ns +0ns$')" = 5000 ]
 [ "$(count '^i[0-9]+ +ordinary +400 +400 +400 +400 ')" = 5000 ]
+[ "$(count '^t[0-9]+ +urgent +400 +0 +0 +4us +4us +4us +4us$')" = 5000 ]
+
+# If the mask names one of them, only that one's ordinary handler waits.
+{
+  echo 'interrupt i0 urgent 1us ordinary 2us'
+  sed -e '/^interrupt i0 /d' -e 's/^ mask$/ mask i0/' storm
+} > named
+storm_events | "$PROGRAM" named - > report
+[ "$(count '^i[0-9]+ +urgent +400 +400 +0 +1 +0ns +0ns +0ns$')" = 5000 ]
+[ "$(count '^i0 +ordinary +400 +400 +400 +400 ')" = 1 ]
+[ "$(count '^i[0-9]+ +ordinary +400 +400 +0 +1 +4us +4us +4us$')" = 4999 ]
 [ "$(count '^t[0-9]+ +urgent +400 +0 +0 +4us +4us +4us +4us$')" = 5000 ]
 
 # One task strays and returns 100,000 times in a single job.
