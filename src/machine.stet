@@ -269,6 +269,22 @@ fn Machine.step(edit self, limit: Nanos) -> Outcome {
       }
   }
 
+  // Masking one interrupt never keeps another waiting. Its ordinary handler starts at once, unless
+  // there's urgent work or another handler goes first.
+  claim if old @pipeline.mask is some(:only(named))
+      and not (old self).has_urgent_work()
+      and (old self).running(:ordinary) is none
+      and old @now < limit {
+    every line: Line {
+      if line != named and (old self).owed(:ordinary, line) > 0 {
+        result is :noticed(:started(:ordinary, first))
+          and first != named
+          and first <= line
+          and @now == old @now
+      }
+    }
+  }
+
   // Only an event that has an urgent handler can keep urgent jobs waiting as the next event
   // arrives.
   claim if result is :paused and (old self).activity() is :handler(:urgent, line) {
