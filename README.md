@@ -32,9 +32,11 @@ payroll      ordinary     1       0       0       46.199ms       46.199ms       
 1 missed deadline, 3 stray calls
 ```
 
-Waits and responses are counted from the event's arrival. A wait ends when the handler starts, and a response when the task reaches its `end`. `Deferred` counts the events that reached the ordinary kernel while it was masked.
+Waits and responses are counted from the event's arrival. A wait ends when the handler starts, and a response when the task reaches its `end`. `Deferred` counts the events that reached the ordinary kernel while it had masked them.
 
-The usual cure is to leave a message for an ordinary task to log. In [the cured yard](examples/yard-queue.script), `route` sends to a queue and always responds in 151us. [Its report](examples/yard-queue.report) has a third table, which shows that one place in the queue would have done:
+A task can also mask just one interrupt. If the payroll says `mask clerk`, only `clerk` is deferred, and the clock never waits. Other ordinary tasks still wait for the `unmask`, though, so `route` is as late as before.
+
+The usual cure for that is to leave a message for an ordinary task to log. In [the cured yard](examples/yard-queue.script), `route` sends to a queue and always responds in 151us. [Its report](examples/yard-queue.report) has a third table, which shows that one place in the queue would have done:
 
     tmp/two-kernels examples/yard-queue.script examples/yard.events
 
@@ -71,26 +73,27 @@ A script declares these, each before it's used. KERNEL is `urgent` or `ordinary`
 | `compute TIME` | whichever kernel the task is in |
 | `call SERVICE` | the service's kernel |
 | `send QUEUE`, which takes no time | whichever kernel the task is in, masked or not |
-| `mask`, and later `unmask` | the ordinary kernel |
+| `mask [INTERRUPT]`, and later `unmask` | the ordinary kernel |
 | `end`, which comes last and waits for the next event | the task's own kernel |
 
-An ordinary task may not send to an urgent reader, and queues may not form a loop.
+A plain `mask` holds back every ordinary handler, and a named one holds back only that interrupt's. Neither holds back an urgent handler, and masks don't nest. An ordinary task may not send to an urgent reader, and queues may not form a loop.
 
 A task crosses to the other kernel when its next step needs that. The processor goes to the first of these that has work, and takes it from any below:
 1. Urgent handlers, one at a time, in the order that their interrupts are declared.
 2. Tasks in the urgent kernel, highest priority first.
-3. Ordinary handlers, in the same way as urgent ones, unless the ordinary kernel is masked.
-4. Tasks in the ordinary kernel, highest priority first. While one has masked, no other of these runs.
+3. Ordinary handlers, in the same way as urgent ones, apart from those that a mask holds back.
+4. Tasks in the ordinary kernel, highest priority first. While one has masked, with or without a name, no other of these runs.
 
 [NOTES.md](NOTES.md) has the finer rules.
 
 ## What's proved, and what's only tested
 These are proved for each step of the machine, for every script and every state (the claims are in src/machine.stet and the modules under it):
-- If an urgent event is waiting and no urgent handler is running, one starts as soon as that instant's events have all arrived. It then has the processor until it's done, masked or not.
+- If an urgent event is waiting and no urgent handler is running, one starts as soon as that instant's events have all arrived. It then has the processor until it's done, whatever is masked.
 - An event that has no urgent handler is passed on as soon as its turn comes, and in no time.
-- No ordinary handler or task gets any further while the urgent kernel has an event or a job. No ordinary task does while an event waits unmasked or is being replayed, or while another task has masked.
-- No ordinary handler starts under the mask.
-- Within a kernel, waiting events are served in the order that their interrupts are declared, and tasks by priority, unless one has masked.
+- No ordinary handler or task gets any further while the urgent kernel has an event or a job. No ordinary task does while an ordinary handler runs or an event waits that no mask holds back, so a replay always goes first. Nor does one while another task has masked, with or without a name.
+- No ordinary handler starts under a plain mask, or under one that names its interrupt. The mask is just the one that the task's step gives, and lasts until an `unmask`.
+- Under a named mask, another interrupt's ordinary handler starts as soon as that instant's events have all arrived, unless there's urgent work or another handler goes first.
+- Within a kernel, waiting events are served in the order that their interrupts are declared, apart from those that a mask holds back, and tasks by priority, unless one has masked.
 - Only one handler or task runs, and all the time that passes is its own. A handler or a step takes just the time that the script gives it, and a task takes its steps in order.
 - A handler that ends gives exactly one job to each task that's declared on it, and none to any other.
 - A task that has work is in exactly one kernel's ready set, and gets through a service only in that service's kernel.
@@ -107,9 +110,9 @@ These are proved for a whole run, through the code that the command calls (src/m
 
 The lists that hold arrival times and waiting messages are also proved to give back just what was put in them, in order (src/arrivals.stet and src/messages.stet), and an overwrite to discard only the oldest. That each message is given the right times, and how little memory these take, is only tested.
 
-The proofs begin with a script that has been read and an event that's given to the machine. They end at those counts and at the call that prints, and they say nothing of a run that panics or never ends. So the rest is only tested: reading scripts and events, timers, `--until`, ties between equal priorities, waits, responses and the other figures, the words of each line and the tables' layout, the exit code, and that a run ends without a panic. Four rules rest on the reading of scripts, which refuses any that would break them, and so they're only tested too: an ordinary task never enters the urgent kernel, it never sends to an urgent reader, queues form no loop, and a task unmasks before it leaves the ordinary kernel or ends.
+The proofs begin with a script that has been read and an event that's given to the machine. They end at those counts and at the call that prints, and they say nothing of a run that panics or never ends. So the rest is only tested: reading scripts and events, timers, `--until`, ties between equal priorities, waits, responses, `Deferred` and the other figures, the words of each line and the tables' layout, the exit code, and that a run ends without a panic. Four rules rest on the reading of scripts, which refuses any that would break them, and so they're only tested too: an ordinary task never enters the urgent kernel, it never sends to an urgent reader, queues form no loop, and a task unmasks before it leaves the ordinary kernel or ends.
 
-On random scripts with timers and `--until`, of up to 144 interrupts and 144 tasks, with and without queues and their readers, the command is compared with a plain model that goes a nanosecond at a time. That covers every line with and without `--trace`, every cell of the summary, and the exit code. Other tests take the ordinary work away, and check that no urgent handler's times change, and that if no task strays, no urgent job's do, even if it sends to an ordinary reader. At run time, each handler, job and message is checked to have an arrival time behind it, and each queue to have one reader.
+On random scripts with timers and `--until`, of up to 144 interrupts and 144 tasks, with and without queues and named masks, the command is compared with a plain model that goes a nanosecond at a time. That covers every line with and without `--trace`, every cell of the summary, and the exit code. Other tests take the ordinary work away, and check that no urgent handler's times change, and that if no task strays, no urgent job's do, even if it sends to an ordinary reader. At run time, each handler, job and message is checked to have an arrival time behind it, and each queue to have one reader.
 
 ## Size
 Events are read as a stream. Seven hours of a busy yard (16 million interrupts) take about 3.5 seconds and under 1 MB. The kernels' counters never grow, but an exact wait needs the arrival time of each event that's still waiting. Evenly spaced events share one entry, so 100 million ticks under one mask, or a burst of 10 million events at one instant, also take under 1 MB. Uneven ones take 12 bytes or more for each handler and task that they wait for: a backlog of 10 million uneven wheel events took 800 MB.
