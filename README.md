@@ -87,20 +87,24 @@ A task crosses to the other kernel when its next step needs that. The processor 
 [NOTES.md](NOTES.md) has the finer rules.
 
 ## What's proved, and what's only tested
-These are proved for each step of the machine, for every script and every state (the claims are in src/machine.stet and the modules under it):
-- If an urgent event is waiting and no urgent handler is running, one starts as soon as that instant's events have all arrived. It then has the processor until it's done, whatever is masked.
+The *machine* is the simulated processor and its two kernels. It gives a *notice* of each thing that happens, and the report is made from those.
+
+These are proved of everything that the machine does, for every script (the claims are in src/machine.stet and the modules under it):
+- If an urgent event is waiting and no urgent handler is running, an urgent handler starts as soon as that instant's events have all arrived. It then has the processor until it's done, whatever is masked.
 - An event that has no urgent handler is passed on as soon as its turn comes, and in no time.
-- No ordinary handler or task gets any further while the urgent kernel has an event or a job. No ordinary task does while an ordinary handler runs or an event waits that no mask holds back, so a replay always goes first. Nor does one while another task has masked, with or without a name.
-- No ordinary handler starts under a plain mask, or under one that names its interrupt. The mask is just the one that the task's step gives, and lasts until an `unmask`.
+- Nothing ordinary runs while the urgent kernel has an event or a job.
+- No ordinary task runs while an ordinary handler is running, or while an event that isn't masked waits for one. So a replay always goes first.
+- While a task has masked, with or without a name, no other ordinary task runs.
+- No ordinary handler starts under a plain mask, or under one that names its interrupt. A mask covers just what its step says, and lasts until the next `unmask` or `mask`. That the `unmask` always comes first is only tested.
 - Under a named mask, another interrupt's ordinary handler starts as soon as that instant's events have all arrived, unless there's urgent work or another handler goes first.
-- Within a kernel, waiting events are served in the order that their interrupts are declared, apart from those that a mask holds back, and tasks by priority, unless one has masked.
+- Within a kernel, waiting events that aren't masked are served in the order that their interrupts are declared. Tasks run by priority, unless one has masked.
 - Only one handler or task runs, and all the time that passes is its own. A handler or a step takes just the time that the script gives it, and a task takes its steps in order.
 - A handler that ends gives exactly one job to each task that's declared on it, and none to any other.
-- A task that has work is in exactly one kernel's ready set, and gets through a service only in that service's kernel.
-- A task moves exactly when the machine gives notice of a crossing, and the notice names the call that needed it.
+- A task belongs to one kernel at a time, and a service runs only in its own kernel.
+- Every crossing gets a notice, which names the call that caused it, and none is made up.
 - A task that has the processor gets through a send at once and without crossing, whatever the reader and the mask are doing.
 - No queue has more than N waiting. A message is dropped or overwritten only when N are, and only in the way that its queue was declared.
-- A reader has work just while a message waits or its job is under way. It takes a message, in no time, before each job.
+- A reader has work exactly when a message waits or its job is under way. It takes a message, in no time, before each job.
 
 These are proved for a whole run, through the code that the command calls (src/main.stet and src/tally.stet have the last two):
 - The clock skips ahead to the next event only when there's nothing to do.
@@ -110,7 +114,9 @@ These are proved for a whole run, through the code that the command calls (src/m
 
 The lists that hold arrival times and waiting messages are also proved to give back just what was put in them, in order (src/arrivals.stet and src/messages.stet), and an overwrite to discard only the oldest. That each message is given the right times, and how little memory these take, is only tested.
 
-The proofs begin with a script that has been read and an event that's given to the machine. They end at those counts and at the call that prints, and they say nothing of a run that panics or never ends. So the rest is only tested: reading scripts and events, timers, `--until`, ties between equal priorities, waits, responses, `Deferred` and the other figures, the words of each line and the tables' layout, the exit code, and that a run ends without a panic. Four rules rest on the reading of scripts, which refuses any that would break them, and so they're only tested too: an ordinary task never enters the urgent kernel, it never sends to an urgent reader, queues form no loop, and a task unmasks before it leaves the ordinary kernel or ends.
+The proofs begin with a script that has been read and an event that's given to the machine. They end at those counts and at the call that prints, and they say nothing of a run that panics or never ends. So the rest is only tested: reading scripts and events, timers, `--until`, ties between equal priorities, waits, responses, missed deadlines, `Deferred` and the other figures, the words of each line and the tables' layout, the exit code, and that a run ends without a panic.
+
+Five rules hold only because a script that would break them is refused, so they're only tested too: an ordinary task never enters the urgent kernel, it never sends to an urgent reader, queues form no loop, masks don't nest, and a task unmasks before it leaves the ordinary kernel or ends.
 
 On random scripts with timers and `--until`, of up to 144 interrupts and 144 tasks, with and without queues and named masks, the command is compared with a plain model that goes a nanosecond at a time. That covers every line with and without `--trace`, every cell of the summary, and the exit code. Other tests take the ordinary work away, and check that no urgent handler's times change, and that if no task strays, no urgent job's do, even if it sends to an ordinary reader. At run time, each handler, job and message is checked to have an arrival time behind it, and each queue to have one reader.
 
