@@ -1,7 +1,7 @@
 # Notes
 
 ## Open questions about the spec
-1. Should `mask INTERRUPT` hold back that interrupt's urgent handler too? The ticket "Mask just one interrupt" says that "no handler for that interrupt starts", but SPEC.md says that masking never delays an urgent interrupt (rule 1). For now that rule wins. With `mask wheel`, the urgent handler of `wheel` and its urgent tasks run as usual, and only its ordinary handler waits.
+There are none.
 
 ## Rules that must always hold
 1. The ordinary kernel never delays an urgent interrupt, however long it masks, and even if it masks that interrupt by name. Only other urgent handlers can.
@@ -25,7 +25,7 @@
 - Masking can delay an urgent task that never strays, by way of one that does. It changes when the stray task returns or sends, and so when urgent tasks of lower priority are preempted, which may then miss a deadline. It never changes when an urgent handler runs.
 - Deferred events are replayed in the order in which their interrupts are declared, and not in order of arrival.
 - Crossing, switching tasks, `mask`, `unmask`, `send`, taking a message and `end` take no time, and nor does passing on an event that has no urgent handler.
-- Steps that take no time go before the events that arrive at the same instant, and so does passing on an earlier event that has no urgent handler. Handlers start after all of that instant's events.
+- Steps that take no time go before the events that arrive at the same instant, and so does passing on an earlier event that has no urgent handler. Handlers start after all of that instant's events, even those that take 0ns.
 - The replay after `unmask` counts toward the task's response, even if only `end` is left.
 - Masks don't nest, whether they're plain or named. A script is refused if a task calls an urgent service or ends while it's masked, or if its kernel has no handler for its interrupt.
 - A job that ends just at its deadline is on time. A late job runs to its end, and is reported then.
@@ -38,14 +38,14 @@
 
 ### Named masks
 - `mask` takes one name at most, which has to be an interrupt that's declared above, and not a queue. `unmask` takes none.
-- It may name an interrupt that has no ordinary handler. Then it defers nothing, but it still keeps other ordinary tasks out, and can make a task stray.
+- It holds back only the ordinary handler, and may name an interrupt that has none. Then it defers nothing, but it still keeps other ordinary tasks out, and can make a task stray.
 - Other interrupts' ordinary handlers go ahead of the task that masked, and aren't counted as deferred. The ordinary tasks that they wake wait for the `unmask` and its replay.
 - The named interrupt's event is deferred if the mask is on when the urgent kernel has finished with it, as with a plain `mask`.
 
 ### Queues
 - A queue has one reader, and shares its name with no interrupt or other queue. It may share it with a task or a service.
 - N is from 1 to 9,223,372,036,854,775,807, the largest whole number that the program reads anywhere.
-- A send to a full queue drops the new message, which is always printed and makes the exit code 1. With `overwrite` it discards the oldest waiting one, which only `--trace` prints, and the exit code doesn't change.
+- A send to a full queue drops the new message, which is always printed and makes the exit code 1. With `overwrite` it discards the oldest waiting one, which only `--trace` prints, and the exit code doesn't change. An overwritten message is never a missed deadline, however old it is.
 - A reader takes a message only when it gets the processor with no job under way. That frees the message's place, and it can no longer be overwritten.
 - A reader that preempts its sender delays the sender's response, even if only `end` is left.
 - A script is refused if a task that's declared ordinary sends to an urgent reader. An urgent task may do so even while it has strayed or masked.

@@ -49,6 +49,8 @@ log    logger      2     3     3        0            0             1       25us 
 
 `Sent` counts every send. A message's wait runs from its send until it's taken, and only those that were read have one. A reader's response, and so its deadline, counts from the event that began it all, through any chain of queues. Each dropped message is printed, as in `route dropped a message: log was full (line 9)`.
 
+Take care with `overwrite`: an overwritten message is never a missed deadline. A reader that's shut out for far longer than its deadline may then get only fresh messages, so it misses nothing and the exit code is 0. That shows only under `Overwritten`.
+
 `--trace` also prints each event, handler, mask, message and job. `--until TIME` says when events and timers stop, which is otherwise at the last event. `-` reads the events from standard input:
 
     echo '1ms clerk' | tmp/two-kernels examples/yard.script - --until 20ms --trace
