@@ -669,11 +669,11 @@ test "a named mask defers its own interrupt, and lets the clock through" with sc
     """
   stdout = """
     Interrupt  Kernel    Received  Handled  Deferred  Most waiting  Best wait  Mean wait  Worst wait
-    clock      ordinary         6        6         0             1        0ns        0ns         0ns
-    clerk      ordinary         2        2         1             1        0ns    12.54ms     25.08ms
+    clock      ordinary        23       23         0             1        0ns        0ns         0ns
+    clerk      ordinary         2        2         1             1        0ns    12.57ms     25.14ms
 
     Task     Kernel    Jobs  Strays  Missed  Best response  Mean response  Worst response  Deadline
-    payroll  ordinary     2       0       0        45.11ms        57.61ms         70.11ms         -
+    payroll  ordinary     2       0       0        45.17ms       57.725ms         70.28ms         -
 
     0 missed deadlines, 0 stray calls
 
@@ -863,4 +863,118 @@ test "named masks don't nest" with scenarios {
     end
     """
   expect_run(script, "-", "1ms clerk\n", refusal("yard, line 5: this task has already masked"))
+}
+
+test "a timer delays the last event's job, unless --until has stopped it" with scenarios {
+  script = """
+    interrupt tick urgent 200us every 1ms from 500us
+    interrupt wheel urgent 0ns
+    task brake urgent on wheel deadline 3100us
+      compute 3ms
+    end
+    """
+  late = """
+    0.003800000s  brake missed its deadline of 3.1ms: it took 3.8ms
+
+    Interrupt  Kernel  Received  Handled  Deferred  Most waiting  Best wait  Mean wait  Worst wait
+    tick       urgent         4        4         0             1        0ns        0ns         0ns
+    wheel      urgent         1        1         0             1        0ns        0ns         0ns
+
+    Task   Kernel  Jobs  Strays  Missed  Best response  Mean response  Worst response  Deadline
+    brake  urgent     1       0       1          3.8ms          3.8ms           3.8ms     3.1ms
+
+    1 missed deadline, 0 stray calls
+
+    """
+  on_time = """
+    Interrupt  Kernel  Received  Handled  Deferred  Most waiting  Best wait  Mean wait  Worst wait
+    tick       urgent         0        0         0             0          -          -           -
+    wheel      urgent         1        1         0             1        0ns        0ns         0ns
+
+    Task   Kernel  Jobs  Strays  Missed  Best response  Mean response  Worst response  Deadline
+    brake  urgent     1       0       0            3ms            3ms             3ms     3.1ms
+
+    0 missed deadlines, 0 stray calls
+
+    """
+  with_tool(() => {
+    write_file("yard", script)
+    expect run_command("yard -", input: "0s wheel\n")
+      == CommandResult { exit_code: 1, stdout: late }
+    expect run_command("yard - --until 0s", input: "0s wheel\n")
+      == CommandResult { stdout: on_time }
+  })
+}
+
+test "late ticks are deferred like any others, but none arrives just as the work ends"
+    with scenarios {
+  script = """
+    interrupt clock ordinary 100us every 1ms from 1ms
+    interrupt clerk ordinary 100us
+    task payroll ordinary on clerk
+      mask
+      compute 2700us
+      unmask
+    end
+    """
+  stdout = """
+    0.000000000s  clerk arrived
+    0.000000000s  clerk's ordinary handler started, after 0ns
+    0.000100000s  clerk's ordinary handler ended
+    0.000100000s  payroll masked
+    0.001000000s  clock arrived
+    0.001000000s  clock was deferred: 1 waiting
+    0.002000000s  clock arrived
+    0.002000000s  clock was deferred: 2 waiting
+    0.002800000s  payroll unmasked, replaying 2 clock
+    0.002800000s  clock's ordinary handler started, after 1.8ms
+    0.002900000s  clock's ordinary handler ended
+    0.002900000s  clock's ordinary handler started, after 900us
+    0.003000000s  clock's ordinary handler ended
+    0.003000000s  payroll finished, after 3ms
+
+    Interrupt  Kernel    Received  Handled  Deferred  Most waiting  Best wait  Mean wait  Worst wait
+    clock      ordinary         2        2         2             2      900us     1.35ms       1.8ms
+    clerk      ordinary         1        1         0             1        0ns        0ns         0ns
+
+    Task     Kernel    Jobs  Strays  Missed  Best response  Mean response  Worst response  Deadline
+    payroll  ordinary     1       0       0            3ms            3ms             3ms         -
+
+    0 missed deadlines, 0 stray calls
+
+    """
+  expect_run(script, "- --trace", "0s clerk\n", CommandResult { stdout })
+}
+
+test "with no events, timers tick until the work that began at 0 is done" with scenarios {
+  script = """
+    interrupt fast urgent 100us every 1ms
+    interrupt slow ordinary 50us every 10ms
+    task audit ordinary on slow deadline 2.2ms
+      compute 2ms
+    end
+    """
+  stdout = """
+    0.002350000s  audit missed its deadline of 2.2ms: it took 2.35ms
+
+    Interrupt  Kernel    Received  Handled  Deferred  Most waiting  Best wait  Mean wait  Worst wait
+    fast       urgent           3        3         0             1        0ns        0ns         0ns
+    slow       ordinary         1        1         0             1      100us      100us       100us
+
+    Task   Kernel    Jobs  Strays  Missed  Best response  Mean response  Worst response  Deadline
+    audit  ordinary     1       0       1         2.35ms         2.35ms          2.35ms     2.2ms
+
+    1 missed deadline, 0 stray calls
+
+    """
+  expect_run(script, "-", "", CommandResult { exit_code: 1, stdout })
+}
+
+test "timers that never leave the processor idle are stopped" with scenarios {
+  script = """
+    interrupt tick urgent 2ms every 1ms
+    interrupt wheel urgent 4us
+    """
+  message = "the processor is still busy 1,000,000 ticks after the last event, so give --until"
+  expect_run(script, "-", "5ms wheel\n", refusal(message))
 }
