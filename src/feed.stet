@@ -14,9 +14,15 @@ fn is_earlier(a: Tick, b: Tick) -> Bool {
 pub type Feed {
   lines: Map<List<u8>, Line>,
   ticks: Heap<Tick>,
-  until: Nanos?,
+  pub readonly until: Nanos?,
   latest: Nanos = 0,
   line_number: Int = 0,
+}
+  claim is_heap(@ticks.items(), is_earlier)
+
+// Whether some timer's next tick, which hasn't been delivered, is due before this time.
+pub spec fn Feed.owes_tick_before(self, time: Int) -> Bool {
+  any tick in @ticks.items() { tick.time < time }
 }
 
 // This stops the reading of events, when one is later than `until`.

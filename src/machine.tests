@@ -197,7 +197,7 @@ fn each_kind_of_yard(seed: Int) -> Yard {
 }
 
 test "the machine does just what the plain model does" (seed: u32) {
-  yard = each_kind_of_yard(seed)
+  yard = each_kind_of_yard(seed).with_timers_stopped()
   script = parser.parse(yard.script())
   expect yard.timeline().map(((time, notice)) => "{time}: {describe(script, notice)}")
     == model.run(yard).log

@@ -102,12 +102,16 @@ fn Run.deliver(edit self, time: Nanos, line: Line) {
   })
 }
 
-fn Run.finish(edit self) {
+fn Run.finish(edit self, edit events: Feed) {
   claim before Observer.hear(_, state, notice) { state.history.last() == notice }
   claim if succeeds {
     machine.is_complete(@computer.script, @observer.totals.heard)
   }
 
+  // Unless the user has stopped the timers, no work is spared a tick that's due before it ends.
+  claim if succeeds and old events.until is none { not events.owes_tick_before(@computer.now) }
+
+  events.finish((time, line) => @deliver(time, line))
   edit observer = @observer
   @computer.drain((state, notice) => observer.hear(state, notice)) catch OutOfTime(_) {
     fail BadInput { message: "the work runs past the largest time, which is about 292 years" }
@@ -127,8 +131,7 @@ fn simulate_files(options: Options) -> Bool {
     read_events(file, edit events, (time, line) => run.deliver(time, line))
   }
 
-  events.finish((time, line) => run.deliver(time, line))
-  run.finish()
+  run.finish(edit events)
 
   if run.observer.has_printed { Console.print("") }
   Console.print(report.summary(run.computer.script, run.observer.totals))

@@ -196,12 +196,21 @@ fn summary_rows(lines: [Str]) -> List<Text> {
 
 fn expect_plain_output(yard: Yard) {
   expected = model.run(yard)
+
+  // If there's no summary to compare, there is with an --until.
+  if expected.has_given_up { expect_plain_output(yard.with_timers_stopped()) }
   with_tool(() => {
     for is_tracing in [true, false] {
       result = yard.run_command(is_tracing)
       lines = result.stdout.lines()
       timeline = printout.timeline(expected, is_tracing)
       expect lines.first_items(timeline.size).map(line => Text(line)) == timeline
+      if expected.has_given_up {
+        expect lines.size == timeline.size
+        expect result.exit_code == 2 and result.stderr.ends_with("give --until\n")
+        continue
+      }
+
       expect summary_rows(lines[timeline.size..]) == printout.summary(expected)
       has_missed = expected.tasks.any(task => task.missed > 0)
       has_dropped = expected.queue_records.any(queue => queue.dropped > 0)
@@ -234,6 +243,58 @@ test "so are those of a yard with named masks" (seed: u32) with scenarios {
 
 test "so are those of a large yard with named masks" (seed: u32) with scenarios {
   expect_plain_output(large_yard(seed).with_named_masks(seed))
+}
+
+// Returns the time and the words of each line that --trace prints before the summary.
+fn Yard.trace(self) -> List<(Int, Text)> {
+  @run_command(is_tracing: true).stdout.lines().filter_map(line => {
+    (time, words) = line.cut_text("  ")
+    (Int(try nanos.parse(time)), Text(try words))
+  })
+}
+
+fn each_yard_with_no_until(seed: Int) -> Yard {
+  yard = Yard { ..random_yard(seed), until: none }
+  each(yard, yard.with_queues(seed).with_named_masks(seed), Yard { ..yard, events: [] })
+}
+
+test "nothing is spared a tick: a run goes just as it does with a later --until" (seed: u32)
+    with scenarios {
+  yard = each_yard_with_no_until(seed)
+  with_tool(() => {
+    trace = yard.trace()
+    longer = Yard { ..yard, until: (trace.last()?.0 else 0) + 100 }
+    expect longer.trace().first_items(trace.size) == trace
+  })
+}
+
+fn Yard.urgent_job_ends(self) -> List<(Int, Text)> {
+  @trace().filter(((_, words)) => {
+    (task, some(_)) = words.cut_text(" finished") else return false
+    @tasks[task.trim_prefix("t").to_int() else panic("not a task")].home == 0
+  })
+}
+
+test "if no task strays, adding an ordinary event never moves an urgent job's end" (seed: u32)
+    with scenarios {
+  var yard = each_yard_with_no_until(seed), rng = random.new(seed + (2 << 32))
+  for edit task in yard.tasks {
+    if task.home == 0 {
+      task.ops.retain(op => op is :compute(_) | :call(0, _) | :send(_) | :end)
+    }
+  }
+
+  yard.handlers.push([none, rng.below(50)])
+  yard.timers.push(none)
+  lines = List.filled_by(yard.handlers.size, line => line)
+  ordinary = lines.filter(line => yard.handlers[line][0] is none)
+  added = (max(yard.end_of_input() + rng.below(200) - 100, 0), ordinary[rng.below(ordinary.size)])
+  busier = Yard { ..yard, events: (yard.events + [added]).sorted_by(((time, _)) => time) }
+  with_tool(() => {
+    // Whichever run lasts longer has more ticks, and so may have more jobs at its end.
+    (before, after) = (yard.urgent_job_ends(), busier.urgent_job_ends())
+    expect after.first_items(before.size) == before.first_items(after.size)
+  })
 }
 
 fn refusal(message: Str) -> CommandResult {

@@ -49,24 +49,35 @@ pub data Model {
   held_back: List<Int> = [],  // the line of each event that this mask has deferred
   log: List<Text> = [],
   trace: List<TraceLine> = [],
+  late_ticks: Int = 0,  // after the last event
+  has_given_up: Bool = false,
 }
+
+// This stands in for the command's 1,000,000, which would take the model far too long.
+pub const tick_limit = 100
 
 type Turn = start(kernel: Int) | handler(kernel: Int) | task(Int) | nobody
 
-// Returns the time and line of each tick and event that reaches the computer.
+// Returns the time and line of each tick and event that reaches the computer, however busy it is.
 pub fn arrivals(yard: Yard) -> List<(Int, Int)> {
   var all = List<(Int, Int)>()
-  for now in 0..=(yard.until else yard.events.last()?.0 else 0) {
-    for line, timer in yard.timers {
-      some(YardTimer { from, period }) = timer else continue
-      since = now - (from else 0)
-      if since >= 0 and since % period == 0 { all.push((now, line)) }
-    }
-
+  for now in 0..=yard.end_of_input() {
+    all += ticks_at(yard, now)
     all += yard.events.filter(((time, _)) => time == now)
   }
 
   all
+}
+
+fn ticks_at(yard: Yard, now: Int) -> List<(Int, Int)> {
+  var ticks = List<(Int, Int)>()
+  for line, timer in yard.timers {
+    some(YardTimer { from, period }) = timer else continue
+    since = now - (from else 0)
+    if since >= 0 and since % period == 0 { ticks.push((now, line)) }
+  }
+
+  ticks
 }
 
 pub fn run(yard: Yard) -> Model {
@@ -84,10 +95,15 @@ pub fn run(yard: Yard) -> Model {
     // What takes no time goes before this moment's events, but handlers start after them.
     while not model.is_handler_next() and model.try_instant_turn() {}
     for (time, line) in events {
-      if time == model.now {
-        model.enqueue(0, Event { line, arrival: time })
-        model.say("i{line} arrived")
-        model.show("i{line} arrived")
+      if time == model.now { model.arrive(line) }
+    }
+
+    // After the last event, timers go on for as long as there's anything to do.
+    if yard.until is none and model.now > yard.end_of_input() and model.turn() is not :nobody {
+      for (_, line) in ticks_at(yard, model.now) {
+        model.late_ticks += 1
+        if model.late_ticks > tick_limit { return Model { ..model, has_given_up: true } }
+        model.arrive(line)
       }
     }
 
@@ -96,6 +112,12 @@ pub fn run(yard: Yard) -> Model {
 
     model.tick()
   }
+}
+
+fn Model.arrive(edit self, line: Int) {
+  @enqueue(0, Event { line, arrival: @now })
+  @say("i{line} arrived")
+  @show("i{line} arrived")
 }
 
 fn Model.say(edit self, what: Str) { @log.push("{@now}: {what}") }

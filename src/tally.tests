@@ -11,7 +11,7 @@ fn expect_summary(times: Times, all: [Int]) {
 }
 
 test "every figure is the plain model's" (seed: u32) {
-  yard = random_yard(seed)
+  yard = random_yard(seed).with_timers_stopped()
   var machine = Machine(parser.parse(yard.script())), tally = Tally(machine.script)
   events = model.arrivals(yard)
   for (time, line) in events {

@@ -89,6 +89,15 @@ pub fn Yard.with_named_masks(take self, seed: Int) -> Yard {
   self
 }
 
+// Returns `until`, or else the time of the last event, or else 0.
+pub fn Yard.end_of_input(self) -> Int { @until else @events.last()?.0 else 0 }
+
+// Returns the yard with an `until`, so that no tick comes after its input ends.
+pub fn Yard.with_timers_stopped(take self) -> Yard {
+  @until = @end_of_input()
+  self
+}
+
 pub fn Yard.reader(self, queue: Int) -> Int {
   @tasks.find_where(task => task.cause == :message(queue)) else panic("it has no reader")
 }
