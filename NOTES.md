@@ -15,6 +15,7 @@ There are none.
 9. A send never waits and never crosses, however slow or masked the reader is.
 10. A valid script with no queue pays nothing for queues: its output doesn't mention them, and it runs as fast as without them.
 11. A valid script with no named mask pays nothing for named masks, in its output or its speed.
+12. Without `--until`, no handler or job in a summary was spared a tick that fell due before it ended.
 
 ## Other rules
 - Of two tasks with the same priority, the one that's declared first is the higher, and preempts the other.
@@ -29,7 +30,9 @@ There are none.
 - The replay after `unmask` counts toward the task's response, even if only `end` is left.
 - Masks don't nest, whether they're plain or named. A script is refused if a task calls an urgent service or ends while it's masked, or if its kernel has no handler for its interrupt.
 - A job that ends just at its deadline is on time. A late job runs to its end, and is reported then.
-- At one instant, timers tick in the order that they're declared, before the events from the file. With no events and no `--until`, only the ticks at 0 arrive.
+- At one instant, timers tick in the order that they're declared, before the events from the file.
+- Without `--until`, ticks at the last event's instant arrive before it, and so don't count toward the limit of 1,000,000. With no events, nor do the ticks at 0.
+- After the last event, a tick arrives only if there's still work once the steps that take no time have gone. A handler of 0ns that's waiting is such work. If one tick of an instant arrives, they all do, unless the limit ends the run.
 - Events and ticks at exactly the `--until` time arrive, and reading stops at the first later event. Nothing after that is checked, so an event that's out of order there is left out with no warning. All the work that's left then runs to its end, and every waiting message is read.
 - `Most waiting` includes an event that's served at once, or a message that's taken at once, so it's at least 1 if any arrived.
 - Waiting events keep their arrival times, so that waits are exact, and memory grows with a backlog of uneven ones. For a queue it goes by the messages that are waiting, and not by N or the length of the run.

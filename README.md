@@ -51,9 +51,11 @@ log    logger      2     3     3        0            0             1       25us 
 
 Take care with `overwrite`: an overwritten message is never a missed deadline. A reader that's shut out for far longer than its deadline may then get only fresh messages, so it misses nothing and the exit code is 0. That shows only under `Overwritten`.
 
-`--trace` also prints each event, handler, mask, message and job. `--until TIME` says when events and timers stop, which is otherwise at the last event. `-` reads the events from standard input:
+`--trace` also prints each event, handler, mask, message and job. `--until TIME` says when events and timers stop. `-` reads the events from standard input:
 
     echo '1ms clerk' | tmp/two-kernels examples/yard.script - --until 20ms --trace
+
+Without `--until`, timers go on ticking after the last event, until the processor first has nothing to do. With no events, that's counted from the ticks at 0. If the work ends just as a tick is due, that tick doesn't arrive. Timers may never leave the processor idle, so at most 1,000,000 ticks, of all timers together, arrive after the last event. If another is needed, the command stops with exit code 2 and no summary, and says to give `--until`.
 
 The exit code is 0 if all went well, 1 if a deadline was missed or a message was dropped, 2 for bad input and 3 if the report couldn't be written. If its reader goes away, as after `| head`, the command ends quietly with 141.
 

@@ -28,7 +28,7 @@ pub spec fn Feed.owes_tick_before(self, time: Int) -> Bool {
 // This stops the reading of events, when one is later than `until`.
 pub data PastTheEnd {}
 
-// The last moment at which anything arrives is `until`, or without that, the last event's time.
+// Nothing arrives after `until`.
 pub fn Feed.new(script: Script, until: Nanos?) -> Feed {
   var lines = Map<List<u8>, Line>(), ticks = Heap<Tick>()
   for line, interrupt in script.interrupts {
@@ -61,18 +61,23 @@ pub fn Feed.read_line<E>(edit self, text: [u8], deliver: fn(Nanos, Line) fails E
   deliver(time, line)
 }
 
-// Delivers the ticks that are left.
+// Delivers the ticks that are due by `until`, or without that, by the last event or 0.
 pub fn Feed.finish<E>(edit self, deliver: fn(Nanos, Line) fails E) {
   @fire_timers(@until else @latest, deliver)
 }
 
 fn Feed.fire_timers<E>(edit self, through: Nanos, deliver: fn(Nanos, Line) fails E) {
-  while @ticks.peek() is some(tick) and tick.time <= through {
-    deliver(tick.time, tick.line)
-    match tick.time.checked_add(tick.period) {
-      some(time) => @ticks.replace_first(Tick { ..tick, time }, is_earlier)
-      none => @ticks.pop(is_earlier)  // No input lasts long enough for it to fire again.
-    }
+  while @next_tick_time() is some(time) and time <= through { @fire_next_tick(deliver) }
+}
+
+pub fn Feed.next_tick_time(self) -> Nanos? { @ticks.peek()?.time }
+
+pub fn Feed.fire_next_tick<E>(edit self, deliver: fn(Nanos, Line) fails E) {
+  tick = @ticks.peek() else panic("no timer is left")
+  deliver(tick.time, tick.line)
+  match tick.time.checked_add(tick.period) {
+    some(time) => @ticks.replace_first(Tick { ..tick, time }, is_earlier)
+    none => @ticks.pop(is_earlier)  // No input lasts long enough for it to fire again.
   }
 }
 

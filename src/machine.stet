@@ -120,6 +120,20 @@ fn Machine.receive(edit self, time: Nanos, line: Line) {
   @history = proof_only(@history + [:arrived(line)])
 }
 
+// Runs the machine up to a time, with the steps there that take no time, and returns whether it
+// still has work. If it runs out of work sooner, the clock stops there.
+pub fn Machine.work_until<E>(edit self, time: Nanos, tell: fn(Machine, Notice) fails E) -> Bool {
+  require time >= @now
+  claim identical(@script, old @script)
+  claim if succeeds {
+    if result { @now == time and not @is_idle() } else { @now <= time and @is_idle() }
+  }
+
+  // As in `deliver`, the events of one instant all arrive before any of them is passed on.
+  if time > @now { @run(time, tell) }
+  @activity() is not :idle
+}
+
 // Runs the machine until it has no work left.
 pub fn Machine.drain<E>(edit self, tell: fn(Machine, Notice) fails E) {
   claim if succeeds {
@@ -543,6 +557,8 @@ pub spec fn all_sends(history: [Notice], queue: Int) -> Int {
     + sends(history, queue, :overwrote)
     + sends(history, queue, :dropped)
 }
+
+pub spec fn Machine.is_idle(self) -> Bool { @activity() is :idle }
 
 spec fn Machine.waiting(self, queue: QueueId) -> Int { @mailboxes.get(queue)?.waiting else 0 }
 

@@ -17,7 +17,7 @@ import ./tally { Tally }
 data Options {
   script: cli.File,         // the interrupts, queues, services and tasks
   events: cli.FileOrDash?,  // lines such as "1.5ms wheel", or - for standard input
-  until: Time?,             // when events and timers stop, if not at the last event
+  until: Time?,             // when events and timers stop
   trace: Bool,              // also print each event, handler, mask, message and job
 } where events is not none or until is not none, "give EVENTS, --until or both"
 
@@ -35,6 +35,9 @@ Time is FromText {
   misfit = "must be a time such as 40us or 1.5s"
   fn read(text: Str) -> Time? { Time { nanos: try nanos.parse(text) } }
 }
+
+// Timers may never leave the processor idle, so only this many ticks may follow the last event.
+const max_late_ticks = 1_000_000
 
 data BadInput { message: Text }
 
@@ -102,7 +105,28 @@ fn Run.deliver(edit self, time: Nanos, line: Line) {
   })
 }
 
-fn Run.finish(edit self, edit events: Feed) {
+// Keeps the timers going until the processor first has nothing to do.
+fn Run.tick_until_idle(edit self, edit events: Feed, tick_limit: Size) {
+  var ticks = 0
+  while events.next_tick_time() is some(due) and @work_until(due) {
+    if ticks == tick_limit {
+      busy = "the processor is still busy {tick_limit.with_commas()} ticks after the last event"
+      fail BadInput { message: "{busy}, so give --until" }
+    }
+
+    events.fire_next_tick((time, line) => @deliver(time, line))
+    ticks += 1
+  }
+}
+
+fn Run.work_until(edit self, time: Nanos) -> Bool {
+  claim before Observer.hear(_, state, notice) { state.history.last() == notice }
+
+  edit observer = @observer
+  @computer.work_until(time, (state, notice) => observer.hear(state, notice))
+}
+
+fn Run.finish(edit self, edit events: Feed, tick_limit: Size) {
   claim before Observer.hear(_, state, notice) { state.history.last() == notice }
   claim if succeeds {
     machine.is_complete(@computer.script, @observer.totals.heard)
@@ -112,6 +136,8 @@ fn Run.finish(edit self, edit events: Feed) {
   claim if succeeds and old events.until is none { not events.owes_tick_before(@computer.now) }
 
   events.finish((time, line) => @deliver(time, line))
+  if events.until is none { @tick_until_idle(edit events, tick_limit) }
+
   edit observer = @observer
   @computer.drain((state, notice) => observer.hear(state, notice)) catch OutOfTime(_) {
     fail BadInput { message: "the work runs past the largest time, which is about 292 years" }
@@ -119,7 +145,7 @@ fn Run.finish(edit self, edit events: Feed) {
 }
 
 // Returns whether every deadline was met, and no message was dropped.
-fn simulate_files(options: Options) -> Bool {
+fn simulate_files(options: Options, tick_limit: Size) -> Bool {
   // A summary is only of a whole run, in which every event, message and job was done exactly once.
   claim before report.summary(script, totals) {
     machine.is_complete(script, totals.heard) and totals.has_exact_counts()
@@ -131,19 +157,22 @@ fn simulate_files(options: Options) -> Bool {
     read_events(file, edit events, (time, line) => run.deliver(time, line))
   }
 
-  run.finish(edit events)
+  run.finish(edit events, tick_limit)
 
   if run.observer.has_printed { Console.print("") }
   Console.print(report.summary(run.computer.script, run.observer.totals))
   run.observer.totals.missed() == 0 and run.observer.totals.dropped() == 0
 }
 
-fn main() -> u8 {
+// Returns the exit code. Tests of random scripts pass a small limit.
+fn run_tool(tick_limit: Size) -> u8 {
   options = cli.read<Options>("two-kernels") catch e { return cli.report(e) }
-  is_clean = simulate_files(options) catch e {
+  is_clean = simulate_files(options, tick_limit) catch e {
     return io.report(2, "two-kernels: {system.unquoted_line(e.message)}")
   }
 
   if Stdout.flush() is :failed(_) { return io.report(3, "two-kernels: the report is incomplete") }
   if is_clean { 0 } else { 1 }
 }
+
+fn main() -> u8 { run_tool(max_late_ticks) }

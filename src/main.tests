@@ -19,6 +19,11 @@ fn with_tool(scene: fn()) {
   })
 }
 
+// Many random yards never go idle, so they get the plain model's limit on late ticks.
+fn with_small_limit(scene: fn()) {
+  scenarios.run(() => run_tool(model.tick_limit), autostart: false, scene)
+}
+
 test "the example, from a file and from standard input" with scenarios {
   with_tool(() => {
     expected = CommandResult { exit_code: 1, stdout: yard_report.utf8_lossy() }
@@ -169,7 +174,7 @@ fn Yard.run_command(self, is_tracing: Bool = false) -> CommandResult {
 
 test "every crossing in the plain model is printed, and no other" (seed: u32) with scenarios {
   yard = random_yard(seed)
-  with_tool(() => {
+  with_small_limit(() => {
     script_lines = yard.script().lines().map(line => Text(line))
     var crossings = List<Text>()
     for line in yard.run_command().stdout.lines() {
@@ -199,7 +204,7 @@ fn expect_plain_output(yard: Yard) {
 
   // If there's no summary to compare, there is with an --until.
   if expected.has_given_up { expect_plain_output(yard.with_timers_stopped()) }
-  with_tool(() => {
+  with_small_limit(() => {
     for is_tracing in [true, false] {
       result = yard.run_command(is_tracing)
       lines = result.stdout.lines()
@@ -261,7 +266,7 @@ fn each_yard_with_no_until(seed: Int) -> Yard {
 test "nothing is spared a tick: a run goes just as it does with a later --until" (seed: u32)
     with scenarios {
   yard = each_yard_with_no_until(seed)
-  with_tool(() => {
+  with_small_limit(() => {
     trace = yard.trace()
     longer = Yard { ..yard, until: (trace.last()?.0 else 0) + 100 }
     expect longer.trace().first_items(trace.size) == trace
@@ -290,7 +295,7 @@ test "if no task strays, adding an ordinary event never moves an urgent job's en
   ordinary = lines.filter(line => yard.handlers[line][0] is none)
   added = (max(yard.end_of_input() + rng.below(200) - 100, 0), ordinary[rng.below(ordinary.size)])
   busier = Yard { ..yard, events: (yard.events + [added]).sorted_by(((time, _)) => time) }
-  with_tool(() => {
+  with_small_limit(() => {
     // Whichever run lasts longer has more ticks, and so may have more jobs at its end.
     (before, after) = (yard.urgent_job_ends(), busier.urgent_job_ends())
     expect after.first_items(before.size) == before.first_items(after.size)
@@ -343,7 +348,7 @@ fn retyped(text: Str, endings: [Str], edit rng: Rng) -> Text {
 test "comments and line endings never hide a line" (seed: u32) with scenarios {
   yard = Yard { ..random_yard(seed), until: none }
   var rng = random.new(seed)
-  with_tool(() => {
+  with_small_limit(() => {
     plain = yard.run_command(is_tracing: true)
     write_file("script", retyped(yard.script(), ["\n", "\r\n", "\r\r\n"], edit rng))
     write_file("events", retyped(yard.events_file(), ["\n", "\r\n", "\r\r\n"], edit rng))
@@ -1038,4 +1043,15 @@ test "timers that never leave the processor idle are stopped" with scenarios {
     """
   message = "the processor is still busy 1,000,000 ticks after the last event, so give --until"
   expect_run(script, "-", "5ms wheel\n", refusal(message))
+}
+
+test "a handler of 0ns that's still waiting is work, so the next tick arrives" with scenarios {
+  with_tool(() => {
+    write_file(
+      "yard",
+      "interrupt tick urgent 1us every 1s from 1ms\ninterrupt a urgent 1ms\ninterrupt b urgent 0ns",
+    )
+    expect run_command("yard -", input: "0s a").stdout.lines()[1].words().get(2) == "0"
+    expect run_command("yard -", input: "0s a\n0s b").stdout.lines()[1].words().get(2) == "1"
+  })
 }

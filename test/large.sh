@@ -94,3 +94,24 @@ END
 echo '0s start' | "$PROGRAM" backlog - --until 20s > report
 [ "$(count '^all +logger +9223372036854775807 +2000000 +2000000 +0 +0 +2000000 ')" = 1 ]
 [ "$(count '^latest +display +1000 +2000000 +1000 +0 +1999000 +1000 ')" = 1 ]
+
+# Two timers get 1,000,000 ticks between them after the last event, or after the ticks at 0.
+ticking() {
+  printf 'interrupt a urgent 0ns every 2us\ninterrupt b urgent 0ns every 2us\n'
+  printf 'interrupt go urgent 0ns every 9s\ninterrupt c urgent 0ns every 9s from %s\n' "$1"
+  printf 'service log ordinary 1000001us\ntask long urgent on go\n call log\nend\n'
+}
+for events in '' '0s a'; do
+  ticking 1000001us > ticking
+  echo "$events" | "$PROGRAM" ticking - > report
+  [ "$(count '^b +urgent +500001 +500001 ')" = 1 ]
+  [ "$(count '^c +urgent +0 +0 ')" = 1 ]
+
+  # With one more, only the incidents so far are printed.
+  ticking 1s > ticking
+  code=0
+  echo "$events" | "$PROGRAM" ticking - > report 2> errors || code=$?
+  [ "$code" = 2 ]
+  grep -q 'give --until$' errors
+  [ "$(cat report)" = '0.000000000s  long strayed into the ordinary kernel: call log (line 7)' ]
+done
