@@ -1055,3 +1055,53 @@ test "a handler of 0ns that's still waiting is work, so the next tick arrives" w
     expect run_command("yard -", input: "0s a\n0s b").stdout.lines()[1].words().get(2) == "1"
   })
 }
+
+// Returns a script whose clock is declared with these words.
+fn clocked_yard(timer: Str) -> Text {
+  """
+    interrupt wheel urgent 4us
+    interrupt clock ordinary 10us {timer}
+    task brake urgent on wheel deadline 200us
+      compute 60us
+    end
+    """
+}
+
+const unix_events = "1799280000.010s wheel\n1799280000.021s wheel\n"
+
+test "events with Unix times are refused at once, if a quick timer has no from" with scenarios {
+  mistake =
+    "standard input, line 1: 1799280000.01s is more than 100,000,000 periods of clock after 0, "
+      + "so say when that timer starts, as with from 1799280000.01s"
+  expect_run(clocked_yard("every 4ms"), each("-", "- --trace"), unix_events, refusal(mistake))
+}
+
+test "they run if the timer has a from" with scenarios {
+  stdout = """
+    Interrupt  Kernel    Received  Handled  Deferred  Most waiting  Best wait  Mean wait  Worst wait
+    wheel      urgent           2        2         0             1        0ns        0ns         0ns
+    clock      ordinary         6        6         0             1        0ns        0ns         0ns
+
+    Task   Kernel  Jobs  Strays  Missed  Best response  Mean response  Worst response  Deadline
+    brake  urgent     2       0       0           64us           64us            64us     200us
+
+    0 missed deadlines, 0 stray calls
+
+    """
+  expect_run(clocked_yard("every 4ms from 1799280000s"), "-", unix_events, CommandResult { stdout })
+}
+
+test "they also run if the timer is slow" with scenarios {
+  stdout = """
+    Interrupt  Kernel    Received  Handled  Deferred  Most waiting  Best wait  Mean wait  Worst wait
+    wheel      urgent           2        2         0             1        0ns        0ns         0ns
+    clock      ordinary     20826    20826         0             1        0ns        0ns         0ns
+
+    Task   Kernel  Jobs  Strays  Missed  Best response  Mean response  Worst response  Deadline
+    brake  urgent     2       0       0           64us           64us            64us     200us
+
+    0 missed deadlines, 0 stray calls
+
+    """
+  expect_run(clocked_yard("every 86400s"), "-", unix_events, CommandResult { stdout })
+}
