@@ -1,3 +1,4 @@
+import random
 import ./model
 import ./yards { random_yard }
 
@@ -51,4 +52,54 @@ test "mistakes in events" {
   expect_refused("3 wheel", "3 isn't a time such as 40us or 1.5ms")
   expect_refused("3ms axle", "the script has no interrupt axle")
   expect_refused("1ms wheel", "1ms is before the previous event, at 2ms")
+}
+
+data Began {}
+
+// Returns why the first event is refused, or none if anything is delivered or it's never reached.
+fn first_refusal(script: Str, time: Nanos, until: Nanos?) -> Text? {
+  var feed = Feed(parser.parse(script), until)
+  feed.read_line("# The first event needn't be on the first line.", (_, _) => {})
+  feed.read_line("{time}ns wheel", (_, _) => fail Began {}) catch e {
+    match e {
+      InvalidLine(bad) => return bad.message
+      Began(_) | PastTheEnd(_) => {}
+    }
+  }
+
+  none
+}
+
+test "no timer without a from ticks for over 100,000,000 periods before the first event" (
+  seed: u32,
+) {
+  var rng = random.new(seed), script = Text(plain), limits = List<(Text, i128)>()
+  var times: List<Nanos> = [0, Int.max_value()]
+  for id in 0..rng.below(5) {
+    period = 1 + rng.below(10.pow(rng.below(19)))
+    from = ["", "", " from 0s", " from 7ns"][rng.below(4)]
+    script += "interrupt t{id} urgent 0ns every {period}ns{from}\n"
+    limit = i128(period) * 100_000_000
+    if from.is_empty() { limits.push(("t{id}", limit)) }
+    if limit < Int.max_value() { times += [Nanos(limit), Nanos(limit + 1)] }
+  }
+
+  for time in times {
+    slow = limits.first_where(((_, limit)) => time > limit)
+    for until in [none, some(time)] {
+      refusal = first_refusal(script, time, until)
+      expect (refusal is none) == (slow is none)
+      if (refusal, slow) is (some(message), some((name, _))) {
+        expect message.contains(" {name} ") and message.contains("from")
+      }
+    }
+
+    if time > 0 { expect first_refusal(script, time, until: time - 1) is none }
+  }
+}
+
+test "only the first event is held to that" {
+  var feed = Feed(parser.parse(timed), none)
+  feed.read_line("0s wheel", (_, _) => {})
+  expect feed.read_line("1799280000s wheel", (_, _) => fail Began {}) fails Began {}
 }
