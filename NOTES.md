@@ -37,6 +37,7 @@ There are none.
 - `Most waiting` includes an event that's served at once, or a message that's taken at once, so it's at least 1 if any arrived.
 - Waiting events keep their arrival times, so that waits are exact, and memory grows with a backlog of uneven ones. For a queue it goes by the messages that are waiting, and not by N or the length of the run.
 - Times are whole nanoseconds, up to about 292 years. A finer or larger one is refused, as is a run that would go past the largest or start a handler at it, even one that takes 0ns. Only a mean is rounded, downward.
+- Only the first event is held to the limit of 100,000,000 periods. A long gap after it, or a distant `--until`, is simulated tick by tick.
 - A bad line of events ends the run with no summary, though earlier incidents have been printed.
 
 ### Named masks

@@ -57,6 +57,8 @@ Take care with `overwrite`: an overwritten message is never a missed deadline. A
 
 Without `--until`, timers go on ticking after the last event, until the processor first has nothing to do. With no events, that's counted from the ticks at 0. If the work ends just as a tick is due, that tick doesn't arrive. Timers may never leave the processor idle, so at most 1,000,000 ticks, of all timers together, arrive after the last event. If another is needed, the command stops with exit code 2 and no summary, and says to give `--until`.
 
+A timer with no `from` starts at 0, which is far too early for a log with Unix times. So if the first event comes more than 100,000,000 of its periods after 0, the command refuses at once, with exit code 2, and names the first such timer. A timer with any `from`, even `from 0s`, is never refused for this, and nor is an event after `--until`.
+
 The exit code is 0 if all went well, 1 if a deadline was missed or a message was dropped, 2 for bad input and 3 if the report couldn't be written. If its reader goes away, as after `| head`, the command ends quietly with 141.
 
 ## Input

@@ -2,7 +2,7 @@
 import ./backlog { Line }
 import ./nanos { Nanos }
 import ./parser { InvalidLine }
-import ./script { Script }
+import ./script { Script, Timer }
 
 // The next time that a timer fires.
 data Tick { time: Nanos, line: Line, period: Nanos }
@@ -11,9 +11,16 @@ fn is_earlier(a: Tick, b: Tick) -> Bool {
   a.time < b.time or (a.time == b.time and a.line < b.line)
 }
 
+// A timer that starts at 0 only because the script doesn't say when.
+data DefaultTimer { name: Text, period: Nanos }
+
+// How many of its periods may come before the first event. With more, a run would seem to hang.
+const max_periods_before_events = 100_000_000
+
 pub type Feed {
   lines: Map<List<u8>, Line>,
   ticks: Heap<Tick>,
+  unchecked_timers: List<DefaultTimer>,  // This is empty after the first event.
   pub readonly until: Nanos?,
   latest: Nanos = 0,
   line_number: Int = 0,
@@ -30,15 +37,17 @@ pub data PastTheEnd {}
 
 // Nothing arrives after `until`.
 pub fn Feed.new(script: Script, until: Nanos?) -> Feed {
-  var lines = Map<List<u8>, Line>(), ticks = Heap<Tick>()
+  var lines = Map<List<u8>, Line>(), ticks = Heap<Tick>(), unchecked_timers = List<DefaultTimer>()
   for line, interrupt in script.interrupts {
     lines[interrupt.name.bytes] = line
-    if interrupt.timer is some(timer) {
-      ticks.push(Tick { time: timer.first, line, period: timer.period }, is_earlier)
+    some(Timer { from, period }) = interrupt.timer else continue
+    ticks.push(Tick { time: from else 0, line, period }, is_earlier)
+    if from is none {
+      unchecked_timers.push(DefaultTimer { name: interrupt.name, period })
     }
   }
 
-  Feed { lines, ticks, until }
+  Feed { lines, ticks, unchecked_timers, until }
 }
 
 // Reads a line such as "1.5ms wheel", and delivers its event after the ticks that are due by then.
@@ -56,9 +65,22 @@ pub fn Feed.read_line<E>(edit self, text: [u8], deliver: fn(Nanos, Line) fails E
   }
 
   if @until is some(end) and time > end { fail PastTheEnd {} }
+  if not @unchecked_timers.is_empty() { @check_first_event(time) }
   @latest = time
   @fire_timers(time, deliver)
   deliver(time, line)
+}
+
+fn Feed.check_first_event(edit self, time: Nanos) {
+  for timer in @unchecked_timers {
+    if time > i128(timer.period) * max_periods_before_events {
+      start = nanos.text(time)
+      gap = "more than {max_periods_before_events.with_commas()} periods of {timer.name} after 0"
+      fail @invalid("{start} is {gap}, so say when that timer starts, as with from {start}")
+    }
+  }
+
+  @unchecked_timers.clear()
 }
 
 // Delivers the ticks that are due by `until`, or without that, by the last event or 0.

@@ -117,14 +117,14 @@ fn Parser.read_interrupt(edit self, name: Str, words: [Str]) {
 }
 
 fn read_timer(settings: Settings) -> Timer? {
-  first = settings.time("from")
+  from = settings.time("from")
   period = settings.time("every") else {
-    if first is not none { fail Mistake { message: "from needs every" } }
+    if from is not none { fail Mistake { message: "from needs every" } }
     return none
   }
 
   if period == 0 { fail Mistake { message: "a timer's period can't be zero" } }
-  Timer { first: first else 0, period }
+  Timer { from, period }
 }
 
 fn Parser.read_queue(edit self, name: Str, words: [Str], line_number: Int) {

@@ -10,7 +10,7 @@ test "interrupts and a task" {
   script = parse(declarations + "task t urgent deadline 1ms on wheel\n\n\tcall  log\r\nend")
   [wheel, tick] = script.interrupts else panic("two are declared")
   expect wheel.handler_time.urgent == 5_000 and wheel.handler_time.ordinary is none
-  expect wheel.timer is none and tick.timer == Timer { first: 1_000_000, period: 4_000_000 }
+  expect wheel.timer is none and tick.timer == Timer { from: 1_000_000, period: 4_000_000 }
   expect wheel.wakes.urgent == [0] and wheel.wakes.ordinary.is_empty()
   steps: List<Step> = [
     Step { action: :service(:ordinary, 2_000_000), call: "call log", line_number: 7 },

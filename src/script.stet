@@ -74,7 +74,8 @@ pub data Interrupt {
   wakes: PerKernel<List<TaskId>> = PerKernel { urgent: [], ordinary: [] },
 }
 
-pub data Timer { first: Nanos, period: Nanos } where period > 0
+// A timer with no `from` starts at 0.
+pub data Timer { from: Nanos?, period: Nanos } where period > 0
 
 // How many messages may wait in a queue.
 pub type Capacity = Int where it >= 1
