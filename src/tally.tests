@@ -1,6 +1,7 @@
 import sim
 import ./model
 import ./parser
+import ./room { spare_room, uneven_time }
 import ./yards { random_yard }
 
 fn expect_summary(times: Times, all: [Int]) {
@@ -95,4 +96,39 @@ test "a queue's memory goes by what's waiting, and not by its size or the run's 
     end
     """
   expect memory_for(script, count: 100_000, gap: 1_000) < 1_000
+}
+
+// Runs a script on 2,000 uneven events for each interrupt, which come while `hog` has masked.
+fn tally_after_backlog(script: Str) -> Tally {
+  var machine = Machine(parser.parse(hog + script)), tally = Tally(machine.script)
+  machine.deliver(0, 0, (state, notice) => { _ = tally.record(state, notice) })
+  for round in 1..=2_000 {
+    for line in 1..machine.script.interrupts.size {
+      machine.deliver(uneven_time(round), line, (state, notice) => {
+        _ = tally.record(state, notice)
+      })
+    }
+  }
+
+  machine.drain((state, notice) => { _ = tally.record(state, notice) })
+  tally
+}
+
+fn QueueTally.spare_room(edit self) -> Int {
+  spare_room(time => @waiting.push(Message { origin: time, sent_at: time }))
+}
+
+test "a backlog that has passed down a chain of queues leaves no memory behind in them" {
+  var script = "interrupt wheel urgent 1ns\n"
+  for id in 0..10 { script += "queue q{id} holds 1000000\n" }
+  script += "task brake urgent on wheel\nsend q0\nend\n"
+  for id in 0..10 {
+    script += "task t{id} ordinary on q{id}\n{if id < 9 { "send q{id + 1}\n" } else { "" }}end\n"
+  }
+
+  var tally = tally_after_backlog(script)
+  for edit queue in tally.queues {
+    expect queue.most_waiting == 2_000
+    expect queue.spare_room() < 100
+  }
 }
