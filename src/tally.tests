@@ -132,3 +132,15 @@ test "a backlog that has passed down a chain of queues leaves no memory behind i
     expect queue.spare_room() < 100
   }
 }
+
+test "nor does any backlog of events, jobs or messages, wherever it waited" (seed: u32) {
+  var tally = tally_after_backlog(random_yard(seed).with_queues(seed).script())
+  for edit pair in tally.handlers {
+    for kernel in Kernel.all {
+      expect spare_room(time => pair.of(kernel).waiting.push(time)) < 100
+    }
+  }
+
+  for edit task in tally.tasks { expect spare_room(time => task.jobs.push(time)) < 100 }
+  for edit queue in tally.queues { expect queue.spare_room() < 100 }
+}
