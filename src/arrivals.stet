@@ -5,7 +5,14 @@ import ./nanos { Nanos }
 // `count` times, which begin at `first` and are `gap` apart.
 data Series { first: Nanos, gap: Int = 0, count: Size = 1 } where count > 0
 
-pub type Arrivals { series: Deque<Series> = Deque(), pub readonly size: Size = 0 }
+// Room for this many series is never given back, so that a short queue doesn't keep allocating.
+const kept_room = 16
+
+pub type Arrivals {
+  series: Deque<Series> = Deque(),
+  most_series: Size = 0,  // since spare room was last given back
+  pub readonly size: Size = 0,
+}
   claim @size == @times().size
 
 pub spec fn Arrivals.times(self) -> [Int] { @series.items().flat_map(series => series.times()) }
@@ -31,6 +38,7 @@ pub fn Arrivals.push(edit self, time: Nanos) {
   }
 
   @series.push_back(Series { first: time })
+  @most_series = max(@most_series, @series.size)
 }
 
 // Returns the time that was pushed first.
@@ -55,6 +63,10 @@ pub fn Arrivals.pop(edit self) -> Nanos? {
       first: series.first + series.gap,
       count: series.count - 1,
     })
+  } else if @most_series > kept_room and @series.size <= @most_series / 4 {
+    // A deque never shrinks by itself. Waiting until it's this empty keeps the copying cheap.
+    @series.shrink_to_fit()
+    @most_series = @series.size
   }
 
   series.first
