@@ -38,6 +38,16 @@ pub fn Backlog.next_except(self, skipped: Line) -> Line? {
   @pending.lowest_except(skipped)
 }
 
+// Returns the lowest line from `first` on that has an event waiting.
+pub fn Backlog.next_from(self, first: Line) -> Line? {
+  claim if result is some(line) { @count(line) > 0 and line >= first }
+  claim every line: Line {
+    if @count(line) != 0 and line >= first { result is some(next) and next <= line }
+  }
+
+  @pending.lowest_from(first)
+}
+
 pub fn Backlog.post(edit self, line: Line) {
   claim every other: Line {
     @count(other) == (old self).count(other) + Int(other == line)

@@ -79,6 +79,28 @@ pub fn Bitmap.lowest_except(self, skipped: Int) -> Size? {
   none
 }
 
+// Returns the lowest member that's at least `start`.
+pub fn Bitmap.lowest_from(self, start: Size) -> Size? {
+  claim if result is some(n) { @has(n) and n >= start }
+  claim every n in start..(result else @capacity) { not @has(n) }
+
+  if start >= @capacity { return none }
+  own = start / 64
+  own_word = without_bits_below(@words[own], start % 64)
+  if own_word != 0 { return 64 * own + lowest_bit(own_word) }
+
+  next = own + 1
+  for group in next / 64..@summary.size {
+    candidates = without_bits_below(@summary[group], if group == next / 64 { next % 64 } else { 0 })
+    if candidates != 0 {
+      at = 64 * group + lowest_bit(candidates)
+      return 64 * at + lowest_bit(@words[at])
+    }
+  }
+
+  none
+}
+
 type Bit = Int where 0 <= it < 64
 
 fn with_bit(word: u64, bit: Bit) -> u64 {
@@ -97,6 +119,14 @@ fn without_bit(word: u64, bit: Bit) -> u64 {
   }
 
   word & ~(u64(1) << bit)
+}
+
+fn without_bits_below(word: u64, bit: Bit) -> u64 {
+  claim every other in 0..64 {
+    has_bit(result, other) == (other >= bit and has_bit(word, other))
+  }
+
+  (word >> bit) << bit
 }
 
 fn lowest_bit(word: u64) -> Bit {

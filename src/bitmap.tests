@@ -21,6 +21,12 @@ test "a bitmap agrees with a plain set" (changes: List<Change>) {
     for skipped in edges {
       expect bitmap.lowest_except(skipped) == plain.keys().filter(n => n != skipped).min()
     }
+
+    for edge in edges {
+      for start in [edge, edge + 1] {
+        expect bitmap.lowest_from(start) == plain.keys().filter(n => n >= start).min()
+      }
+    }
   }
 }
 
@@ -31,6 +37,7 @@ test "a full bitmap empties in order" {
   for n in 0..capacity {
     expect bitmap.lowest() == n
     expect bitmap.lowest_except(n) == if n + 1 < capacity { some(n + 1) } else { none }
+    expect bitmap.lowest_from(n + 1) == bitmap.lowest_except(n)
     bitmap.remove(n)
   }
 

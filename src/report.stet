@@ -71,9 +71,10 @@ fn waiting(machine: Machine, line: Line) -> Int {
 }
 
 fn replay_list(machine: Machine) -> Text {
-  var parts = List<Text>()
-  for line, interrupt in machine.script.interrupts {
-    if waiting(machine, line) > 0 { parts.push("{waiting(machine, line)} {interrupt.name}") }
+  var parts = List<Text>(), first: Line = 0
+  while machine.pipeline.stages.ordinary.waiting.next_from(first) is some(line) {
+    parts.push("{waiting(machine, line)} {machine.script.interrupts[line].name}")
+    first = line + 1
   }
 
   if parts.is_empty() { "" } else { ", replaying {parts.join(", ")}" }
