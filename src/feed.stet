@@ -92,7 +92,13 @@ fn Feed.fire_timers<E>(edit self, through: Nanos, deliver: fn(Nanos, Line) fails
   while @next_tick_time() is some(time) and time <= through { @fire_next_tick(deliver) }
 }
 
-pub fn Feed.next_tick_time(self) -> Nanos? { @ticks.peek()?.time }
+pub fn Feed.next_tick_time(self) -> Nanos? {
+  claim every time: Int {
+    @owes_tick_before(time) == (result is some(next) and next < time)
+  }
+
+  @ticks.peek()?.time
+}
 
 pub fn Feed.fire_next_tick<E>(edit self, deliver: fn(Nanos, Line) fails E) {
   tick = @ticks.peek() else panic("no timer is left")

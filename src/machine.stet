@@ -147,6 +147,7 @@ pub fn Machine.drain<E>(edit self, tell: fn(Machine, Notice) fails E) {
   claim if succeeds { is_complete(@script, @history) }
   claim every line: Line { @arrivals(line) == (old self).arrivals(line) }
   claim if fails OutOfTime { @now == Int.max_value() }
+  claim if (old self).is_idle() { @now == old @now }
   claim identical(@script, old @script)
 
   @run(Int.max_value(), tell)
@@ -157,6 +158,7 @@ fn Machine.run<E>(edit self, limit: Nanos, tell: fn(Machine, Notice) fails E) {
   claim identical(@script, old @script)
   claim every line: Line { @arrivals(line) == (old self).arrivals(line) }
   claim if succeeds { @now == limit or @activity() is :idle }
+  claim if (old self).is_idle() { @now == old @now }
 
   loop {
     match @step(limit) {

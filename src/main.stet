@@ -105,8 +105,35 @@ fn Run.deliver(edit self, time: Nanos, line: Line) {
   })
 }
 
+// Returns whether there's still work at that time.
+fn Run.work_until(edit self, time: Nanos) -> Bool {
+  claim before Observer.hear(_, state, notice) { state.history.last() == notice }
+  claim result or (@computer.is_idle() and @computer.now <= time)
+
+  edit observer = @observer
+  @computer.work_until(time, (state, notice) => observer.hear(state, notice))
+}
+
+fn Run.drain(edit self) {
+  claim before Observer.hear(_, state, notice) { state.history.last() == notice }
+  claim if succeeds {
+    machine.is_complete(@computer.script, @observer.totals.heard)
+  }
+
+  claim if (old @computer).is_idle() { @computer.now == old @computer.now }
+
+  edit observer = @observer
+  @computer.drain((state, notice) => observer.hear(state, notice)) catch OutOfTime(_) {
+    fail BadInput { message: "the work runs past the largest time, which is about 292 years" }
+  }
+}
+
 // Keeps the timers going until the processor first has nothing to do.
 fn Run.tick_until_idle(edit self, edit events: Feed, tick_limit: Size) {
+  claim if succeeds and events.next_tick_time() is some(due) {
+    @computer.is_idle() and @computer.now <= due
+  }
+
   var ticks = 0
   while events.next_tick_time() is some(due) and @work_until(due) {
     if ticks == tick_limit {
@@ -119,15 +146,8 @@ fn Run.tick_until_idle(edit self, edit events: Feed, tick_limit: Size) {
   }
 }
 
-fn Run.work_until(edit self, time: Nanos) -> Bool {
-  claim before Observer.hear(_, state, notice) { state.history.last() == notice }
-
-  edit observer = @observer
-  @computer.work_until(time, (state, notice) => observer.hear(state, notice))
-}
-
+// Delivers the ticks that follow the last event, and does all the work that's left.
 fn Run.finish(edit self, edit events: Feed, tick_limit: Size) {
-  claim before Observer.hear(_, state, notice) { state.history.last() == notice }
   claim if succeeds {
     machine.is_complete(@computer.script, @observer.totals.heard)
   }
@@ -137,11 +157,7 @@ fn Run.finish(edit self, edit events: Feed, tick_limit: Size) {
 
   events.finish((time, line) => @deliver(time, line))
   if events.until is none { @tick_until_idle(edit events, tick_limit) }
-
-  edit observer = @observer
-  @computer.drain((state, notice) => observer.hear(state, notice)) catch OutOfTime(_) {
-    fail BadInput { message: "the work runs past the largest time, which is about 292 years" }
-  }
+  @drain()
 }
 
 // Returns whether every deadline was met, and no message was dropped.
