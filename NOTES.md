@@ -35,7 +35,7 @@ There are none.
 - After the last event, a tick arrives only if there's still work once the steps that take no time have gone. A handler of 0ns that's waiting is such work. If one tick of an instant arrives, they all do, unless the limit ends the run.
 - Events and ticks at exactly the `--until` time arrive, and reading stops at the first later event. Nothing after that is checked, so an event that's out of order there is left out with no warning. All the work that's left then runs to its end, and every waiting message is read.
 - `Most waiting` includes an event that's served at once, or a message that's taken at once, so it's at least 1 if any arrived.
-- Waiting events keep their arrival times, so that waits are exact, and memory grows with a backlog of uneven ones. For a queue it goes by the messages that are waiting, and not by N or the length of the run.
+- Waiting events keep their arrival times, so that waits are exact, and memory grows with a backlog of uneven ones. For events, jobs and messages alike, it goes by what's waiting now, and not by the most that ever waited, a queue's N or the length of the run.
 - Times are whole nanoseconds, up to about 292 years. A finer or larger one is refused, as is a run that would go past the largest or start a handler at it, even one that takes 0ns. Only a mean is rounded, downward.
 - Only the first event is held to the limit of 100,000,000 periods. A long gap after it, or a distant `--until`, is simulated tick by tick.
 - A bad line of events ends the run with no summary, though earlier incidents have been printed.

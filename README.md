@@ -112,21 +112,24 @@ These are proved of everything that the machine does, for every script (the clai
 - No queue has more than N waiting. A message is dropped or overwritten only when N are, and only in the way that its queue was declared.
 - A reader has work exactly when a message waits or its job is under way. It takes a message, in no time, before each job.
 
-These are proved for a whole run, through the code that the command calls (src/main.stet and src/tally.stet have the last two):
+These are proved for a whole run, through the code that the command calls (src/main.stet and src/tally.stet have the last three):
 - The clock skips ahead to the next event only when there's nothing to do.
 - In a run that finishes, each event that was given to the machine was handled exactly once in each kernel that has a handler for it. As many messages were read, dropped or overwritten as were sent to each queue. Each task finished exactly one job for each of its events, or for each message that it read, and nothing is left waiting. The machine gives up only at the largest time.
+- Without `--until`, a run doesn't finish while any timer's next tick is due before the work ended. Working out when each tick is due, and that none arrives once the processor is idle, is only tested.
 - Every notice reaches the code that counts and prints, once and in order, before the machine goes on. Each crossing and each dropped message prints one line.
 - A summary is printed only for a run that finished. The counts behind its columns `Handled`, `Jobs`, `Strays`, `Sent`, `Read`, `Dropped` and `Overwritten` are exactly those of the notices.
 
 The lists that hold arrival times and waiting messages are also proved to give back just what was put in them, in order (src/arrivals.stet and src/messages.stet), and an overwrite to discard only the oldest. That each message is given the right times, and how little memory these take, is only tested.
 
-The proofs begin with a script that has been read and an event that's given to the machine. They end at those counts and at the call that prints, and they say nothing of a run that panics or never ends. So the rest is only tested: reading scripts and events, timers, `--until`, ties between equal priorities, waits, responses, missed deadlines, `Deferred` and the other figures, the words of each line and the tables' layout, the exit code, and that a run ends without a panic.
+The proofs begin with a script that has been read and an event that's given to the machine. They end at those counts and at the call that prints, and they say nothing of a run that panics or never ends. So the rest is only tested: reading scripts and events, timers and their two limits, `--until`, ties between equal priorities, waits, responses, missed deadlines, `Deferred` and the other figures, the words of each line and the tables' layout, the exit code, and that a run ends without a panic.
 
 Five rules hold only because a script that would break them is refused, so they're only tested too: an ordinary task never enters the urgent kernel, it never sends to an urgent reader, queues form no loop, masks don't nest, and a task unmasks before it leaves the ordinary kernel or ends.
 
-On random scripts with timers and `--until`, of up to 144 interrupts and 144 tasks, with and without queues and named masks, the command is compared with a plain model that goes a nanosecond at a time. That covers every line with and without `--trace`, every cell of the summary, and the exit code. Other tests take the ordinary work away, and check that no urgent handler's times change, and that if no task strays, no urgent job's do, even if it sends to an ordinary reader. At run time, each handler, job and message is checked to have an arrival time behind it, and each queue to have one reader.
+On random scripts with timers and `--until`, of up to 144 interrupts and 144 tasks, with and without queues and named masks, the command is compared with a plain model that goes a nanosecond at a time. That covers every line with and without `--trace`, every cell of the summary, and the exit code. There the limit on ticks after the last event is 100, and test/large.sh tries the real one. Other tests take the ordinary work away, and check that no urgent handler's times change, and that if no task strays, no urgent job's do, even if it sends to an ordinary reader. Two more check that a run goes just as it does with a later `--until`, and that if no task strays, adding an ordinary event never moves an urgent job's end. At run time, each handler, job and message is checked to have an arrival time behind it, and each queue to have one reader.
 
 ## Size
 Events are read as a stream. Seven hours of a busy yard (16 million interrupts) take about 3.5 seconds and under 1 MB. The kernels' counters never grow, but an exact wait needs the arrival time of each event that's still waiting. Evenly spaced events share one entry, so 100 million ticks under one mask, or a burst of 10 million events at one instant, also take under 1 MB. Uneven ones take 12 bytes or more for each handler and task that they wait for: a backlog of 10 million uneven wheel events took 800 MB.
 
-A queue's memory goes by the messages that are waiting, and not by N or the length of the run. 100 million sends to a queue that overwrites took under 1 MB, and a backlog of 10 million uneven messages took 400 MB.
+A queue's memory goes by the messages that are waiting, and not by N or the length of the run. 100 million sends to a queue that overwrites took under 1 MB, and a backlog of 10 million uneven messages took 440 MB. Events, jobs and messages all give their memory back as they're served, so 100,000 messages that pass down a chain of queues take 6 MB, whether it has 10 queues or 300.
+
+Interrupts that have nothing waiting add next to nothing to the cost of a trace. With 100,000 of them declared, tracing 200,000 jobs that mask and unmask takes 0.4 seconds.
