@@ -10,7 +10,7 @@ const kept_room = 16
 
 pub type Arrivals {
   series: Deque<Series> = Deque(),
-  most_series: Size = 0,  // since spare room was last given back
+  most_series: Size = 0,  // as `trim` has seen, since it last gave room back
   pub readonly size: Size = 0,
 }
   claim @size == @times().size
@@ -38,7 +38,6 @@ pub fn Arrivals.push(edit self, time: Nanos) {
   }
 
   @series.push_back(Series { first: time })
-  @most_series = max(@most_series, @series.size)
 }
 
 // Returns the time that was pushed first.
@@ -63,13 +62,22 @@ pub fn Arrivals.pop(edit self) -> Nanos? {
       first: series.first + series.gap,
       count: series.count - 1,
     })
-  } else if @most_series > kept_room and @series.size <= @most_series / 4 {
-    // A deque never shrinks by itself. Waiting until it's this empty keeps the copying cheap.
-    @series.shrink_to_fit()
-    @most_series = @series.size
+  } else if max(@most_series, @series.size) >= kept_room {
+    @trim()
   }
 
   series.first
+}
+
+// A deque never shrinks by itself. Waiting until it's down to a quarter keeps the copying cheap.
+fn Arrivals.trim(edit self) {
+  claim @times() == (old self).times()
+
+  @most_series = max(@most_series, @series.size)
+  if @series.size <= @most_series / 4 {
+    @series.shrink_to_fit()
+    @most_series = @series.size
+  }
 }
 
 // Adds a time if it's the next in the series, as any second time is.
