@@ -128,7 +128,7 @@ Five rules hold only because a script that would break them is refused, so they'
 On random scripts with timers and `--until`, of up to 144 interrupts and 144 tasks, with and without queues and named masks, the command is compared with a plain model that goes a nanosecond at a time. That covers every line with and without `--trace`, every cell of the summary, and the exit code. There the limit on ticks after the last event is 100, and test/large.sh tries the real one. Other tests take the ordinary work away, and check that no urgent handler's times change, and that if no task strays, no urgent job's do, even if it sends to an ordinary reader. Two more check that a run goes just as it does with a later `--until`, and that if no task strays, adding an ordinary event never moves an urgent job's end. At run time, each handler, job and message is checked to have an arrival time behind it, and each queue to have one reader.
 
 ## Size
-Events are read as a stream. Seven hours of a busy yard (16 million interrupts) take about 3.5 seconds and under 1 MB. The kernels' counters never grow, but an exact wait needs the arrival time of each event that's still waiting. Evenly spaced events share one entry, so 100 million ticks under one mask, or a burst of 10 million events at one instant, also take under 1 MB. Uneven ones take 12 bytes or more for each handler and task that they wait for: a backlog of 10 million uneven wheel events took 800 MB.
+Events are read as a stream. Seven hours of a busy yard (16 million interrupts) take about 3.5 seconds and under 1 MB. The kernels' counters never grow, but an exact wait needs the arrival time of each event that's still waiting. Evenly spaced events share one entry, so 100 million ticks under one mask, or a burst of 10 million events at one instant, also take under 1 MB. Uneven ones take 12 bytes or more for each handler and task that they wait for: a backlog of 10 million uneven wheel events in the example yard took 350 MB.
 
 A queue's memory goes by the messages that are waiting, and not by N or the length of the run. 100 million sends to a queue that overwrites took under 1 MB, and a backlog of 10 million uneven messages took 440 MB. Events, jobs and messages all give their memory back as they're served, so 100,000 messages that pass down a chain of queues take 6 MB, whether it has 10 queues or 300.
 
