@@ -47,7 +47,7 @@ log    logger      2     3     3        0            0             1       25us 
 0 missed deadlines, 0 stray calls, 0 dropped messages
 ```
 
-`Sent` counts every send. A message's wait runs from its send until it's taken, and only those that were read have one. A reader's response, and so its deadline, counts from the event that began it all, through any chain of queues. Each dropped message is printed, as in `route dropped a message: log was full (line 9)`.
+`Sent` counts every send. A message's wait runs from its send until it's taken, and only those that were read have one. A reader's response, and so its deadline, counts from the event that began it all, through any chain of queues. Each dropped message is printed, as in `route dropped a message: log was full (line 9)`, and an overwrite only with `--trace`. A script with no queue gets no queue table and no count of dropped messages.
 
 Take care with `overwrite`: an overwritten message is never a missed deadline. A reader that's shut out for far longer than its deadline may then get only fresh messages, so it misses nothing and the exit code is 0. That shows only under `Overwritten`.
 
