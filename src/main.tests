@@ -5,18 +5,26 @@ import ./model
 import ./printout
 import ./yards { Yard, large_yard, random_yard }
 
-const yard_script: [u8] = embed "../examples/yard.script"
-const yard_events: [u8] = embed "../examples/yard.events"
-const yard_report: [u8] = embed "../examples/yard.report"
-const cured_script: [u8] = embed "../examples/yard-queue.script"
-const cured_report: [u8] = embed "../examples/yard-queue.report"
+const yard_script: Str = embed "../examples/yard.script"
+const yard_events: Str = embed "../examples/yard.events"
+const yard_report: Str = embed "../examples/yard.report"
+const cured_script: Str = embed "../examples/yard-queue.script"
+const cured_report: Str = embed "../examples/yard-queue.report"
 
-fn with_tool(scene: fn()) {
+// Runs the command on a new machine, which has just these files.
+fn run_with_files(arguments: Str, files: [(Str, Str)], input: Str = "") -> CommandResult {
+  var result = CommandResult {}
   scenarios.run(main, autostart: false, () => {
-    write_file("yard", yard_script)
-    write_file("events", yard_events)
-    scene()
+    for (name, text) in files { write_file(name, text) }
+    result = run_command(arguments, input: input)
   })
+
+  result
+}
+
+// Runs the command on a script, in a file named yard, with the events on standard input.
+fn run_script(script: Str, events: Str, options: Str = "") -> CommandResult {
+  run_with_files("yard - {options}", [("yard", script)], events)
 }
 
 // Many random yards never go idle, so they get the plain model's limit on late ticks.
@@ -24,145 +32,122 @@ fn with_small_limit(scene: fn()) {
   scenarios.run(() => run_tool(model.tick_limit), autostart: false, scene)
 }
 
-test "the example, from a file and from standard input" with scenarios {
-  with_tool(() => {
-    expected = CommandResult { exit_code: 1, stdout: yard_report.utf8_lossy() }
-    expect run_command("yard events") == expected
-    expect run_command("yard -", input: yard_events.utf8_lossy()) == expected
-  })
+test "the example gives its report, with its events in a file or on standard input" with scenarios {
+  expected = CommandResult { exit_code: 1, stdout: yard_report }
+  expect run_with_files("yard events", [("yard", yard_script), ("events", yard_events)]) == expected
+  expect run_script(yard_script, yard_events) == expected
 }
 
 test "the example, cured with a queue, meets its deadlines" with scenarios {
-  with_tool(() => {
-    write_file("cured", cured_script)
-    expect run_command("cured events") == CommandResult { stdout: cured_report.utf8_lossy() }
-  })
+  expect run_script(cured_script, yard_events) == CommandResult { stdout: cured_report }
 }
 
 test "if the example's payroll masks only clerk, the clock never waits" with scenarios {
-  with_tool(() => {
-    write_file("named", yard_script.replace("  mask\n", "  mask clerk\n"))
-    result = run_command("named events")
-    rows = summary_rows(result.stdout.lines())
-    expect rows.has("clock ordinary 58 58 0 1 0ns 0ns 0ns")
+  result = run_script(yard_script.replace("  mask\n", "  mask clerk\n"), yard_events)
+  rows = summary_rows(result.stdout.lines())
+  expect rows.has("clock ordinary 58 58 0 1 0ns 0ns 0ns")
 
-    // Other ordinary tasks still wait, and so does one that has strayed.
-    expect result.exit_code == 1 and rows.has("route urgent 3 3 1 451us 12.233666ms 35.799ms 2ms")
-  })
+  // Other ordinary tasks still wait, and so does one that has strayed.
+  expect result.exit_code == 1 and rows.has("route urgent 3 3 1 451us 12.233666ms 35.799ms 2ms")
 }
 
 test "straying alone doesn't change the exit code" with scenarios {
-  with_tool(() => {
-    result = run_command("yard events --until 50ms")
-    expect result.exit_code == 0 and result.stdout.ends_with("\n0 missed deadlines, 1 stray call\n")
-  })
+  result = run_script(yard_script, yard_events, "--until 50ms")
+  expect result.exit_code == 0 and result.stdout.ends_with("\n0 missed deadlines, 1 stray call\n")
 }
 
-test "timers alone, and a script with nothing in it" with scenarios {
-  with_tool(() => {
-    write_file("timer", "interrupt a urgent 1us every 1ms\ninterrupt b ordinary 1us")
-    expect run_command("timer --until 1s") == CommandResult {
-      stdout: """
-        Interrupt  Kernel    Received  Handled  Deferred  Most waiting  Best wait  Mean wait  Worst wait
-        a          urgent        1001     1001         0             1        0ns        0ns         0ns
-        b          ordinary         0        0         0             0          -          -           -
+test "with --until, timers run with no events file" with scenarios {
+  script = "interrupt a urgent 1us every 1ms\ninterrupt b ordinary 1us"
+  stdout = """
+    Interrupt  Kernel    Received  Handled  Deferred  Most waiting  Best wait  Mean wait  Worst wait
+    a          urgent        1001     1001         0             1        0ns        0ns         0ns
+    b          ordinary         0        0         0             0          -          -           -
 
-        0 missed deadlines, 0 stray calls
+    0 missed deadlines, 0 stray calls
 
-        """,
-    }
-
-    write_file("empty", "")
-    expect run_command("empty empty")
-      == CommandResult { stdout: "0 missed deadlines, 0 stray calls\n" }
-  })
+    """
+  expect run_with_files("yard --until 1s", [("yard", script)]) == CommandResult { stdout }
 }
 
-test "a trace" with scenarios {
-  with_tool(() => {
-    write_file(
-      "small",
-      """
-        interrupt wheel urgent 2ns ordinary 3ns
-        interrupt disk ordinary 1ns
-        interrupt key urgent 1ns
-        task rogue urgent on key deadline 50ns
-          mask
-          compute 50ns
-          unmask
-        end
-        """,
-    )
-    output =
-      run_command("small - --trace", input: "0ns key\n10ns disk\n20ns wheel\n30ns disk").stdout
-    expect output.cut_text("\n\n").0 == """
-      0.000000000s  key arrived
-      0.000000000s  key's urgent handler started, after 0ns
-      0.000000001s  key's urgent handler ended
-      0.000000001s  rogue strayed into the ordinary kernel: mask (line 5)
-      0.000000001s  rogue masked
-      0.000000010s  disk arrived
-      0.000000010s  disk was deferred: 1 waiting
-      0.000000020s  wheel arrived
-      0.000000020s  wheel's urgent handler started, after 0ns
-      0.000000022s  wheel was deferred: 1 waiting
-      0.000000030s  disk arrived
-      0.000000030s  disk was deferred: 2 waiting
-      0.000000053s  rogue unmasked, replaying 1 wheel, 2 disk
-      0.000000053s  wheel's ordinary handler started, after 33ns
-      0.000000056s  wheel's ordinary handler ended
-      0.000000056s  disk's ordinary handler started, after 46ns
-      0.000000057s  disk's ordinary handler ended
-      0.000000057s  disk's ordinary handler started, after 27ns
-      0.000000058s  disk's ordinary handler ended
-      0.000000058s  rogue returned to the urgent kernel: end (line 8)
-      0.000000058s  rogue finished, after 58ns
-      0.000000058s  rogue missed its deadline of 50ns: it took 58ns
-      """
-  })
+test "an empty script gets no tables" with scenarios {
+  expect run_with_files("empty empty", [("empty", "")])
+    == CommandResult { stdout: "0 missed deadlines, 0 stray calls\n" }
+}
+
+test "a trace shows each event, handler, mask and job among the incidents" with scenarios {
+  script = """
+    interrupt wheel urgent 2ns ordinary 3ns
+    interrupt disk ordinary 1ns
+    interrupt key urgent 1ns
+    task rogue urgent on key deadline 50ns
+      mask
+      compute 50ns
+      unmask
+    end
+    """
+  output = run_script(script, "0ns key\n10ns disk\n20ns wheel\n30ns disk", "--trace").stdout
+  expect output.cut_text("\n\n").0 == """
+    0.000000000s  key arrived
+    0.000000000s  key's urgent handler started, after 0ns
+    0.000000001s  key's urgent handler ended
+    0.000000001s  rogue strayed into the ordinary kernel: mask (line 5)
+    0.000000001s  rogue masked
+    0.000000010s  disk arrived
+    0.000000010s  disk was deferred: 1 waiting
+    0.000000020s  wheel arrived
+    0.000000020s  wheel's urgent handler started, after 0ns
+    0.000000022s  wheel was deferred: 1 waiting
+    0.000000030s  disk arrived
+    0.000000030s  disk was deferred: 2 waiting
+    0.000000053s  rogue unmasked, replaying 1 wheel, 2 disk
+    0.000000053s  wheel's ordinary handler started, after 33ns
+    0.000000056s  wheel's ordinary handler ended
+    0.000000056s  disk's ordinary handler started, after 46ns
+    0.000000057s  disk's ordinary handler ended
+    0.000000057s  disk's ordinary handler started, after 27ns
+    0.000000058s  disk's ordinary handler ended
+    0.000000058s  rogue returned to the urgent kernel: end (line 8)
+    0.000000058s  rogue finished, after 58ns
+    0.000000058s  rogue missed its deadline of 50ns: it took 58ns
+    """
 }
 
 test "a response counts from its own event, through a chain that overwrites" with scenarios {
-  with_tool(() => {
-    write_file(
-      "chain",
-      """
-        interrupt key urgent 1ns
-        queue first holds 1 overwrite
-        queue second holds 1
-        task press urgent on key
-          send first
-        end
-        task relay ordinary on first
-          compute 20ns
-          send second
-          send second
-        end
-        task show ordinary on second
-        end
-        """,
-    )
-    output = run_command("chain - --trace", input: "0ns key\n5ns key\n10ns key").stdout
-    expect output.cut_text("\n\n").0.lines().filter(line => not line.contains("key")).join("\n")
-      == """
-        0.000000001s  press sent to first: 1 waiting
-        0.000000001s  press finished, after 1ns
-        0.000000001s  relay read from first, after 0ns
-        0.000000006s  press sent to first: 1 waiting
-        0.000000006s  press finished, after 1ns
-        0.000000011s  press overwrote the oldest message in first
-        0.000000011s  press finished, after 1ns
-        0.000000023s  relay sent to second: 1 waiting
-        0.000000023s  relay dropped a message: second was full (line 10)
-        0.000000023s  relay finished, after 23ns
-        0.000000023s  relay read from first, after 12ns
-        0.000000043s  relay dropped a message: second was full (line 9)
-        0.000000043s  relay dropped a message: second was full (line 10)
-        0.000000043s  relay finished, after 33ns
-        0.000000043s  show read from second, after 20ns
-        0.000000043s  show finished, after 43ns
-        """
-  })
+  script = """
+    interrupt key urgent 1ns
+    queue first holds 1 overwrite
+    queue second holds 1
+    task press urgent on key
+      send first
+    end
+    task relay ordinary on first
+      compute 20ns
+      send second
+      send second
+    end
+    task show ordinary on second
+    end
+    """
+  output = run_script(script, "0ns key\n5ns key\n10ns key", "--trace").stdout
+  timeline = output.cut_text("\n\n").0.lines().filter(line => not line.contains("key"))
+  expect timeline.join("\n") == """
+    0.000000001s  press sent to first: 1 waiting
+    0.000000001s  press finished, after 1ns
+    0.000000001s  relay read from first, after 0ns
+    0.000000006s  press sent to first: 1 waiting
+    0.000000006s  press finished, after 1ns
+    0.000000011s  press overwrote the oldest message in first
+    0.000000011s  press finished, after 1ns
+    0.000000023s  relay sent to second: 1 waiting
+    0.000000023s  relay dropped a message: second was full (line 10)
+    0.000000023s  relay finished, after 23ns
+    0.000000023s  relay read from first, after 12ns
+    0.000000043s  relay dropped a message: second was full (line 9)
+    0.000000043s  relay dropped a message: second was full (line 10)
+    0.000000043s  relay finished, after 33ns
+    0.000000043s  show read from second, after 20ns
+    0.000000043s  show finished, after 43ns
+    """
 }
 
 fn Yard.run_command(self, is_tracing: Bool = false) -> CommandResult {
@@ -306,32 +291,35 @@ fn refusal(message: Str) -> CommandResult {
   CommandResult { exit_code: 2, stderr: "two-kernels: {message}\n" }
 }
 
-test "bad input is refused, with no summary" with scenarios {
-  with_tool(() => {
-    expect run_command("yard") == refusal("give EVENTS, --until or both (see --help)")
-    expect run_command("yard --until 3")
-      == refusal("--until must be a time such as 40us or 1.5s (see --help)")
-    expect run_command(each("x events", "yard x")) == refusal("\"x\": no such file or folder")
-    expect run_command("events events")
-      == refusal("events, line 2: expected interrupt, queue, service or task, and then a name")
-    expect run_command("yard yard") == refusal("yard, line 3: expected TIME INTERRUPT")
-    expect run_command("yard -", input: "1ms axle")
-      == refusal("standard input, line 1: the script has no interrupt axle")
+test "a mistake in the command line is refused" with scenarios {
+  files: List<(Str, Str)> = [("yard", yard_script), ("events", yard_events)]
+  expect run_with_files("yard", files) == refusal("give EVENTS, --until or both (see --help)")
+  expect run_with_files("yard --until 3", files)
+    == refusal("--until must be a time such as 40us or 1.5s (see --help)")
+  expect run_with_files(each("x events", "yard x"), files)
+    == refusal("\"x\": no such file or folder")
+}
 
-    write_file("slow", "interrupt a urgent 9000000000s")
-    expect run_command("slow -", input: "0s a\n0s a")
-      == refusal("the work runs past the largest time, which is about 292 years")
-  })
+test "a mistake in a script or its events is refused, with its file and line" with scenarios {
+  expect run_with_files("events events", [("events", yard_events)])
+    == refusal("events, line 2: expected interrupt, queue, service or task, and then a name")
+  expect run_with_files("yard yard", [("yard", yard_script)])
+    == refusal("yard, line 3: expected TIME INTERRUPT")
+  expect run_script(yard_script, "1ms axle")
+    == refusal("standard input, line 1: the script has no interrupt axle")
+}
+
+test "work that would run past the largest time is refused" with scenarios {
+  expect run_script("interrupt a urgent 9000000000s", "0s a\n0s a")
+    == refusal("the work runs past the largest time, which is about 292 years")
 }
 
 test "a file whose lines end with CR alone isn't taken for one long comment" with scenarios {
-  with_tool(() => {
-    write_file("cr_yard", yard_script.replace("\n", "\r"))
-    write_file("cr_events", yard_events.replace("\n", "\r"))
-    mistake = "line 1: a line has to end with LF or CR LF, and not with CR alone"
-    expect run_command("yard cr_events") == refusal("cr_events, {mistake}")
-    expect run_command("cr_yard --until 1s") == refusal("cr_yard, {mistake}")
-  })
+  (cr_yard, cr_events) = (yard_script.replace("\n", "\r"), yard_events.replace("\n", "\r"))
+  mistake = "line 1: a line has to end with LF or CR LF, and not with CR alone"
+  expect run_with_files("yard events", [("yard", yard_script), ("events", cr_events)])
+    == refusal("events, {mistake}")
+  expect run_with_files("yard --until 1s", [("yard", cr_yard)]) == refusal("yard, {mistake}")
 }
 
 // Gives some lines a comment, and ends each in one of the ways that are listed.
@@ -371,18 +359,13 @@ test "comments and line endings never hide a line" (seed: u32) with scenarios {
   })
 }
 
-test "a reader that goes away ends the tool with 141" with scenarios {
-  with_tool(() => {
+test "the command ends with 141 if whatever reads its report goes away" with scenarios {
+  scenarios.run(main, autostart: false, () => {
+    write_file("yard", yard_script)
+    write_file("events", yard_events)
     process = start_command("yard events")
     process.close_output()
     expect process.wait_for_exit(1m) == 141
-  })
-}
-
-fn expect_run(script: Str, arguments: Str, events: Str, expected: CommandResult) {
-  with_tool(() => {
-    write_file("yard", script)
-    expect run_command("yard {arguments}", input: events) == expected
   })
 }
 
@@ -430,12 +413,8 @@ test "a full queue drops a message, which makes the exit code 1" with scenarios 
     0 missed deadlines, 0 stray calls, 1 dropped message
 
     """
-  expect_run(
-    script,
-    "-",
-    "10ms scale\n100ms clerk\n110ms scale\n120ms scale\n130ms scale\n",
-    CommandResult { exit_code: 1, stdout },
-  )
+  expect run_script(script, "10ms scale\n100ms clerk\n110ms scale\n120ms scale\n130ms scale\n")
+    == CommandResult { exit_code: 1, stdout }
 }
 
 test "a queue that overwrites keeps the newest messages" with scenarios {
@@ -492,12 +471,8 @@ test "a queue that overwrites keeps the newest messages" with scenarios {
     1 missed deadline, 0 stray calls, 0 dropped messages
 
     """
-  expect_run(
-    script,
-    "- --trace",
-    "0s wheel\n100us wheel\n200us wheel\n300us wheel\n",
-    CommandResult { exit_code: 1, stdout },
-  )
+  expect run_script(script, "0s wheel\n100us wheel\n200us wheel\n300us wheel\n", "--trace")
+    == CommandResult { exit_code: 1, stdout }
 }
 
 test "a reader preempts its sender, strays and sends on" with scenarios {
@@ -561,7 +536,7 @@ test "a reader preempts its sender, strays and sends on" with scenarios {
     1 missed deadline, 2 stray calls, 1 dropped message
 
     """
-  expect_run(script, "- --trace", "1ms scale\n", CommandResult { exit_code: 1, stdout })
+  expect run_script(script, "1ms scale\n", "--trace") == CommandResult { exit_code: 1, stdout }
 }
 
 test "a masked task sends, and its reader waits for the replay" with scenarios {
@@ -614,7 +589,8 @@ test "a masked task sends, and its reader waits for the replay" with scenarios {
     0 missed deadlines, 0 stray calls, 1 dropped message
 
     """
-  expect_run(script, "- --trace", "0s clerk\n500us disk\n", CommandResult { exit_code: 1, stdout })
+  expect run_script(script, "0s clerk\n500us disk\n", "--trace")
+    == CommandResult { exit_code: 1, stdout }
 }
 
 test "a message is taken before the events of the same instant arrive" with scenarios {
@@ -658,7 +634,7 @@ test "a message is taken before the events of the same instant arrive" with scen
     0 missed deadlines, 0 stray calls, 0 dropped messages
 
     """
-  expect_run(script, "- --trace", "0s wheel\n100us wheel\n", CommandResult { exit_code: 0, stdout })
+  expect run_script(script, "0s wheel\n100us wheel\n", "--trace") == CommandResult { stdout }
 }
 
 test "an ordinary task may not send to an urgent reader" with scenarios {
@@ -673,7 +649,7 @@ test "an ordinary task may not send to an urgent reader" with scenarios {
     end
     """
   mistake = "yard, line 4: an ordinary task can't send to orders, which has an urgent reader"
-  expect_run(script, "-", "1ms scale\n", refusal(mistake))
+  expect run_script(script, "1ms scale\n") == refusal(mistake)
 }
 
 test "queues may not form a loop" with scenarios {
@@ -693,7 +669,7 @@ test "queues may not form a loop" with scenarios {
     """
   mistake =
     "yard, line 8: queues can't form a loop, and a send to retry_out leads back to this task"
-  expect_run(script, "-", "1ms scale\n", refusal(mistake))
+  expect run_script(script, "1ms scale\n") == refusal(mistake)
 }
 
 test "a queue needs a reader" with scenarios {
@@ -705,21 +681,24 @@ test "a queue needs a reader" with scenarios {
     end
     """
   mistake = "yard, line 2: queue journal has no reader"
-  expect_run(script, "-", "1ms scale\n", refusal(mistake))
+  expect run_script(script, "1ms scale\n") == refusal(mistake)
 }
 
 test "an overwrite prints nothing without --trace, and doesn't change the exit code"
     with scenarios {
-  with_tool(() => {
-    write_file(
-      "yard",
-      "interrupt a urgent 1us\nqueue q holds 1 overwrite\n"
-        + "task s urgent on a\nsend q\nsend q\nend\ntask r ordinary on q\nend",
-    )
-    result = run_command("yard -", input: "0s a")
-    expect result.exit_code == 0 and result.stdout.starts_with("Interrupt ")
-    expect summary_rows(result.stdout.lines()).has("q r 1 2 1 0 1 1 0ns 0ns 0ns")
-  })
+  script = """
+    interrupt a urgent 1us
+    queue q holds 1 overwrite
+    task s urgent on a
+      send q
+      send q
+    end
+    task r ordinary on q
+    end
+    """
+  result = run_script(script, "0s a")
+  expect result.exit_code == 0 and result.stdout.starts_with("Interrupt ")
+  expect summary_rows(result.stdout.lines()).has("q r 1 2 1 0 1 1 0ns 0ns 0ns")
 }
 
 test "a named mask defers its own interrupt, and lets the clock through" with scenarios {
@@ -745,7 +724,7 @@ test "a named mask defers its own interrupt, and lets the clock through" with sc
 
     """
   events = "1ms clerk\n21ms clerk\n"
-  expect_run(script, "-", events, CommandResult { exit_code: 0, stdout })
+  expect run_script(script, events) == CommandResult { stdout }
 }
 
 test "other handlers run under a named mask, but their tasks wait for the replay" with scenarios {
@@ -796,7 +775,7 @@ test "other handlers run under a named mask, but their tasks wait for the replay
 
     """
   events = "0s clerk\n200us disk\n400us printer\n410us disk\n"
-  expect_run(script, "- --trace", events, CommandResult { exit_code: 0, stdout })
+  expect run_script(script, events, "--trace") == CommandResult { stdout }
 }
 
 test "named and plain masks follow one another" with scenarios {
@@ -863,7 +842,7 @@ test "named and plain masks follow one another" with scenarios {
     """
   events =
     "0s clerk\n50us printer\n50us disk\n200us printer\n200us disk\n400us printer\n400us disk\n"
-  expect_run(script, "- --trace", events, CommandResult { exit_code: 0, stdout })
+  expect run_script(script, events, "--trace") == CommandResult { stdout }
 }
 
 test "a named mask makes an urgent task stray" with scenarios {
@@ -898,7 +877,7 @@ test "a named mask makes an urgent task stray" with scenarios {
 
     """
   events = "1ms scale\n1.2ms disk\n1.3ms printer\n"
-  expect_run(script, "-", events, CommandResult { exit_code: 1, stdout })
+  expect run_script(script, events) == CommandResult { exit_code: 1, stdout }
 }
 
 test "a mask can't name an interrupt that's declared below" with scenarios {
@@ -910,12 +889,8 @@ test "a mask can't name an interrupt that's declared below" with scenarios {
     end
     interrupt tape ordinary 50us
     """
-  expect_run(
-    script,
-    "-",
-    "1ms clerk\n",
-    refusal("yard, line 3: no interrupt tape is declared above"),
-  )
+  expect run_script(script, "1ms clerk\n")
+    == refusal("yard, line 3: no interrupt tape is declared above")
 }
 
 test "named masks don't nest" with scenarios {
@@ -928,7 +903,7 @@ test "named masks don't nest" with scenarios {
       unmask
     end
     """
-  expect_run(script, "-", "1ms clerk\n", refusal("yard, line 5: this task has already masked"))
+  expect run_script(script, "1ms clerk\n") == refusal("yard, line 5: this task has already masked")
 }
 
 test "a timer delays the last event's job, unless --until has stopped it" with scenarios {
@@ -963,13 +938,8 @@ test "a timer delays the last event's job, unless --until has stopped it" with s
     0 missed deadlines, 0 stray calls
 
     """
-  with_tool(() => {
-    write_file("yard", script)
-    expect run_command("yard -", input: "0s wheel\n")
-      == CommandResult { exit_code: 1, stdout: late }
-    expect run_command("yard - --until 0s", input: "0s wheel\n")
-      == CommandResult { stdout: on_time }
-  })
+  expect run_script(script, "0s wheel\n") == CommandResult { exit_code: 1, stdout: late }
+  expect run_script(script, "0s wheel\n", "--until 0s") == CommandResult { stdout: on_time }
 }
 
 test "late ticks are deferred like any others, but none arrives just as the work ends"
@@ -1009,7 +979,7 @@ test "late ticks are deferred like any others, but none arrives just as the work
     0 missed deadlines, 0 stray calls
 
     """
-  expect_run(script, "- --trace", "0s clerk\n", CommandResult { stdout })
+  expect run_script(script, "0s clerk\n", "--trace") == CommandResult { stdout }
 }
 
 test "with no events, timers tick until the work that began at 0 is done" with scenarios {
@@ -1033,7 +1003,7 @@ test "with no events, timers tick until the work that began at 0 is done" with s
     1 missed deadline, 0 stray calls
 
     """
-  expect_run(script, "-", "", CommandResult { exit_code: 1, stdout })
+  expect run_script(script, "") == CommandResult { exit_code: 1, stdout }
 }
 
 test "timers that never leave the processor idle are stopped" with scenarios {
@@ -1042,18 +1012,17 @@ test "timers that never leave the processor idle are stopped" with scenarios {
     interrupt wheel urgent 4us
     """
   message = "the processor is still busy 1,000,000 ticks after the last event, so give --until"
-  expect_run(script, "-", "5ms wheel\n", refusal(message))
+  expect run_script(script, "5ms wheel\n") == refusal(message)
 }
 
 test "a handler of 0ns that's still waiting is work, so the next tick arrives" with scenarios {
-  with_tool(() => {
-    write_file(
-      "yard",
-      "interrupt tick urgent 1us every 1s from 1ms\ninterrupt a urgent 1ms\ninterrupt b urgent 0ns",
-    )
-    expect run_command("yard -", input: "0s a").stdout.lines()[1].words().get(2) == "0"
-    expect run_command("yard -", input: "0s a\n0s b").stdout.lines()[1].words().get(2) == "1"
-  })
+  script = """
+    interrupt tick urgent 1us every 1s from 1ms
+    interrupt a urgent 1ms
+    interrupt b urgent 0ns
+    """
+  expect run_script(script, "0s a").stdout.lines()[1].words().get(2) == "0"
+  expect run_script(script, "0s a\n0s b").stdout.lines()[1].words().get(2) == "1"
 }
 
 // Returns a script whose clock is declared with these words.
@@ -1073,7 +1042,7 @@ test "events with Unix times are refused at once, if a quick timer has no from" 
   mistake =
     "standard input, line 1: 1799280000.01s is more than 100,000,000 periods of clock after 0, "
       + "so say when that timer starts, as with from 1799280000.01s"
-  expect_run(clocked_yard("every 4ms"), each("-", "- --trace"), unix_events, refusal(mistake))
+  expect run_script(clocked_yard("every 4ms"), unix_events, each("", "--trace")) == refusal(mistake)
 }
 
 test "they run if the timer has a from" with scenarios {
@@ -1088,7 +1057,8 @@ test "they run if the timer has a from" with scenarios {
     0 missed deadlines, 0 stray calls
 
     """
-  expect_run(clocked_yard("every 4ms from 1799280000s"), "-", unix_events, CommandResult { stdout })
+  expect run_script(clocked_yard("every 4ms from 1799280000s"), unix_events)
+    == CommandResult { stdout }
 }
 
 test "they also run if the timer is slow" with scenarios {
@@ -1103,5 +1073,5 @@ test "they also run if the timer is slow" with scenarios {
     0 missed deadlines, 0 stray calls
 
     """
-  expect_run(clocked_yard("every 86400s"), "-", unix_events, CommandResult { stdout })
+  expect run_script(clocked_yard("every 86400s"), unix_events) == CommandResult { stdout }
 }
