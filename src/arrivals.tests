@@ -4,7 +4,7 @@ import ./room { spare_room, uneven_time }
 // Few gaps, so that series often form and break.
 type Gap = Int where 0 <= it < 3
 
-test "it's the same as a plain queue" (calls: List<Gap?>) {
+test "a queue of arrivals agrees with a plain queue" (calls: List<Gap?>) {
   var queue = Arrivals(), plain = Deque<Nanos>(), now: Nanos = 0
   for call in calls {
     if call is some(gap) {

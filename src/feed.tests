@@ -17,7 +17,7 @@ fn arrivals(script: Str, events: Str, until: Nanos? = none) -> List<(Nanos, Line
   all
 }
 
-test "comments, blank lines and repeated events" {
+test "comments and blank lines are skipped, and an event may be repeated" {
   expect arrivals(plain, "# cars\n\n1us wheel\n \t1000ns\twheel # again") == [(1000, 0), (1000, 0)]
 }
 
@@ -27,7 +27,7 @@ test "timers fire up to and including the last event's time" {
   expect arrivals(timed, "") == [(0, 1)]
 }
 
-test "an end time extends the timers, or cuts the events short" {
+test "--until extends the timers, or cuts the events short" {
   expect arrivals(timed, "7ns wheel", until: 19) == [(0, 1), (5, 2), (7, 0), (10, 1)]
   expect arrivals(timed, "7ns wheel\n8ns wheel\nunread", until: 7) == [(0, 1), (5, 2), (7, 0)]
 }
@@ -47,7 +47,7 @@ fn expect_refused(line: Str, message: Str) {
   expect arrivals(plain, "2ms wheel\n\n{line}") fails InvalidLine { number: 3, message }
 }
 
-test "mistakes in events" {
+test "a bad line of events is refused, with its number and the reason" {
   expect_refused(each("3ms", "3ms wheel wheel"), "expected TIME INTERRUPT")
   expect_refused("3 wheel", "3 isn't a time such as 40us or 1.5ms")
   expect_refused("3ms axle", "the script has no interrupt axle")
@@ -98,7 +98,7 @@ test "no timer without a from ticks for over 100,000,000 periods before the firs
   }
 }
 
-test "only the first event is held to that" {
+test "a gap of over 100,000,000 periods is allowed after the first event" {
   var feed = Feed(parser.parse(timed), none)
   feed.read_line("0s wheel", (_, _) => {})
   expect feed.read_line("1799280000s wheel", (_, _) => fail Began {}) fails Began {}

@@ -237,7 +237,7 @@ test "if no task strays, urgent jobs end at the same times with no ordinary work
   expect ends == Yard { ..yard, tasks: urgent }.without_ordinary_events().urgent_job_ends()
 }
 
-test "nor do sends to ordinary readers move an urgent job, however slow or masked those are" (
+test "a send to an ordinary reader never moves an urgent job, however slow or masked the reader is" (
   seed: u32,
 ) {
   var yard = random_yard(seed).with_queues(seed)

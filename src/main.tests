@@ -210,28 +210,30 @@ fn expect_plain_output(yard: Yard) {
   })
 }
 
-test "the trace, the summary and the exit code are the plain model's" (seed: u32) with scenarios {
+test "the output is the plain model's for a small yard" (seed: u32) with scenarios {
   expect_plain_output(random_yard(seed))
 }
 
-test "so are those of a yard with many interrupts and tasks" (seed: u32) with scenarios {
+test "the output is the plain model's for a large yard" (seed: u32) with scenarios {
   expect_plain_output(large_yard(seed))
 }
 
-test "so are those of a yard with queues" (seed: u32) with scenarios {
+test "the output is the plain model's for a small yard with queues" (seed: u32) with scenarios {
   expect_plain_output(random_yard(seed).with_queues(seed))
 }
 
-test "so are those of a large yard with queues" (seed: u32) with scenarios {
+test "the output is the plain model's for a large yard with queues" (seed: u32) with scenarios {
   expect_plain_output(large_yard(seed).with_queues(seed))
 }
 
-test "so are those of a yard with named masks" (seed: u32) with scenarios {
+test "the output is the plain model's for a small yard with named masks" (seed: u32)
+    with scenarios {
   yard = each(random_yard(seed), random_yard(seed).with_queues(seed))
   expect_plain_output(yard.with_named_masks(seed))
 }
 
-test "so are those of a large yard with named masks" (seed: u32) with scenarios {
+test "the output is the plain model's for a large yard with named masks" (seed: u32)
+    with scenarios {
   expect_plain_output(large_yard(seed).with_named_masks(seed))
 }
 
@@ -727,7 +729,7 @@ test "a named mask defers its own interrupt, and lets the clock through" with sc
   expect run_script(script, events) == CommandResult { stdout }
 }
 
-test "other handlers run under a named mask, but their tasks wait for the replay" with scenarios {
+test "a named mask lets other handlers run, but their tasks wait for the replay" with scenarios {
   script = """
     interrupt disk ordinary 50us
     interrupt printer ordinary 20us
@@ -942,7 +944,7 @@ test "a timer delays the last event's job, unless --until has stopped it" with s
   expect run_script(script, "0s wheel\n", "--until 0s") == CommandResult { stdout: on_time }
 }
 
-test "late ticks are deferred like any others, but none arrives just as the work ends"
+test "ticks after the last event can be deferred, and none arrives just as the work ends"
     with scenarios {
   script = """
     interrupt clock ordinary 100us every 1ms from 1ms
@@ -1045,7 +1047,7 @@ test "events with Unix times are refused at once, if a quick timer has no from" 
   expect run_script(clocked_yard("every 4ms"), unix_events, each("", "--trace")) == refusal(mistake)
 }
 
-test "they run if the timer has a from" with scenarios {
+test "events with Unix times run if the timer has a from" with scenarios {
   stdout = """
     Interrupt  Kernel    Received  Handled  Deferred  Most waiting  Best wait  Mean wait  Worst wait
     wheel      urgent           2        2         0             1        0ns        0ns         0ns
@@ -1061,7 +1063,7 @@ test "they run if the timer has a from" with scenarios {
     == CommandResult { stdout }
 }
 
-test "they also run if the timer is slow" with scenarios {
+test "events with Unix times run if a timer with no from is slow" with scenarios {
   stdout = """
     Interrupt  Kernel    Received  Handled  Deferred  Most waiting  Best wait  Mean wait  Worst wait
     wheel      urgent           2        2         0             1        0ns        0ns         0ns

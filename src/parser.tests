@@ -6,7 +6,7 @@ const declarations = """
 
   """
 
-test "interrupts and a task" {
+test "interrupts and a task are read with all their settings" {
   script = parse(declarations + "task t urgent deadline 1ms on wheel\n\n\tcall  log\r\nend")
   [wheel, tick] = script.interrupts else panic("two are declared")
   expect wheel.handler_time.urgent == 5_000 and wheel.handler_time.ordinary is none

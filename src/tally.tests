@@ -11,7 +11,7 @@ fn expect_summary(times: Times, all: [Int]) {
   expect times.mean() == all.sum() / all.size
 }
 
-test "every figure is the plain model's" (seed: u32) {
+test "every figure in the tally is the plain model's" (seed: u32) {
   yard = random_yard(seed).with_timers_stopped()
   var machine = Machine(parser.parse(yard.script())), tally = Tally(machine.script)
   events = model.arrivals(yard)
@@ -133,7 +133,7 @@ test "a backlog that has passed down a chain of queues leaves no memory behind i
   }
 }
 
-test "nor does any backlog of events, jobs or messages, wherever it waited" (seed: u32) {
+test "no backlog of events, jobs or messages leaves memory behind where it waited" (seed: u32) {
   var tally = tally_after_backlog(random_yard(seed).with_queues(seed).script())
   for edit pair in tally.handlers {
     for kernel in Kernel.all {
