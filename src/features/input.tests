@@ -1,7 +1,7 @@
 // How the command line and the files are read, and what's refused. parser.tests and feed.tests try
 // each kind of bad line.
 import random { Rng }
-import server/scenarios { run_command, write_file }
+import server/scenarios { CommandResult, run_command, write_file }
 import ../main {
   refusal, run_script, run_with_files, run_yard, with_small_limit, yard_events, yard_script,
 }
@@ -25,6 +25,56 @@ test "a mistake in a script or its events is refused, with its file and line" {
     == refusal("yard, line 3: expected TIME INTERRUPT")
   expect run_script(yard_script, "1ms axle")
     == refusal("standard input, line 1: the script has no interrupt axle")
+}
+
+test "a bad line of events ends the run after the incidents so far, with no summary" {
+  script = """
+    interrupt scale urgent 6us
+    interrupt clerk ordinary 30us
+    service write_log ordinary 300us
+    task route urgent on scale priority 80 deadline 2ms
+      compute 120us
+      call write_log
+      call write_log
+    end
+    task payroll ordinary on clerk
+      mask
+      compute 10ms
+      unmask
+    end
+    """
+  stdout = """
+    0.001126000s  route strayed into the ordinary kernel: call write_log (line 6)
+    0.001726000s  route returned to the urgent kernel: end (line 8)
+
+    """
+  mistake = "standard input, line 3: 4ms is before the previous event, at 5ms"
+  expect run_script(script, "1ms scale\n5ms scale\n4ms scale\n")
+    == CommandResult { ..refusal(mistake), stdout }
+}
+
+test "an event at the --until time arrives, and nothing after the next one is read" {
+  script = """
+    interrupt clock urgent 10us every 1ms
+    interrupt wheel urgent 4us
+    task brake urgent on wheel
+      compute 2ms
+    end
+    """
+  stdout = """
+    Interrupt  Kernel  Received  Handled  Deferred  Most waiting  Best wait  Mean wait  Worst wait
+    clock      urgent         3        3         0             1        0ns        0ns         0ns
+    wheel      urgent         1        1         0             1       10us       10us        10us
+
+    Task   Kernel  Jobs  Strays  Missed  Best response  Mean response  Worst response  Deadline
+    brake  urgent     1       0       0        2.014ms        2.014ms         2.014ms         -
+
+    0 missed deadlines, 0 stray calls
+
+    """
+  events = "# one car\r\n2ms wheel\r\n3ms wheel\r\n1ms axle\r\n"
+  expect run_with_files("yard events --until 2ms", [("yard", script), ("events", events)])
+    == CommandResult { stdout }
 }
 
 test "work that would run past the largest time is refused" {

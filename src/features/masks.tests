@@ -81,6 +81,48 @@ test "a named mask lets other handlers run, but their tasks wait for the replay"
   expect run_script(script, events, "--trace") == CommandResult { stdout }
 }
 
+test "a named mask defers an interrupt's ordinary handler, and not its urgent one" {
+  script = """
+    interrupt wheel urgent 4us ordinary 20us
+    interrupt clerk ordinary 30us
+    task brake urgent on wheel deadline 200us
+      compute 75us
+    end
+    task payroll ordinary on clerk
+      mask wheel
+      compute 1ms
+      unmask
+    end
+    """
+  stdout = """
+    0.000000000s  clerk arrived
+    0.000000000s  clerk's ordinary handler started, after 0ns
+    0.000030000s  clerk's ordinary handler ended
+    0.000030000s  payroll masked wheel
+    0.000500000s  wheel arrived
+    0.000500000s  wheel's urgent handler started, after 0ns
+    0.000504000s  wheel was deferred: 1 waiting
+    0.000579000s  brake finished, after 79us
+    0.001109000s  payroll unmasked, replaying 1 wheel
+    0.001109000s  wheel's ordinary handler started, after 609us
+    0.001129000s  wheel's ordinary handler ended
+    0.001129000s  payroll finished, after 1.129ms
+
+    Interrupt  Kernel    Received  Handled  Deferred  Most waiting  Best wait  Mean wait  Worst wait
+    wheel      urgent           1        1         0             1        0ns        0ns         0ns
+    wheel      ordinary         1        1         1             1      609us      609us       609us
+    clerk      ordinary         1        1         0             1        0ns        0ns         0ns
+
+    Task     Kernel    Jobs  Strays  Missed  Best response  Mean response  Worst response  Deadline
+    brake    urgent       1       0       0           79us           79us            79us     200us
+    payroll  ordinary     1       0       0        1.129ms        1.129ms         1.129ms         -
+
+    0 missed deadlines, 0 stray calls
+
+    """
+  expect run_script(script, "0s clerk\n500us wheel\n", "--trace") == CommandResult { stdout }
+}
+
 test "named and plain masks follow one another" {
   script = """
     interrupt disk ordinary 50us

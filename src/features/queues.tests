@@ -1,6 +1,6 @@
 // Queues, and the tasks that send to them and read them.
 import server/scenarios { CommandResult }
-import ../main { refusal, run_script, summary_rows }
+import ../main { refusal, run_script, run_with_files, summary_rows }
 
 with scenarios
 
@@ -124,6 +124,42 @@ test "an overwrite prints nothing without --trace, and doesn't change the exit c
   result = run_script(script, "0s a")
   expect result.exit_code == 0 and result.stdout.starts_with("Interrupt ")
   expect summary_rows(result.stdout.lines()).has("q r 1 2 1 0 1 1 0ns 0ns 0ns")
+}
+
+test "overwriting hides a reader that's shut out for longer than its deadline" {
+  script = """
+    interrupt wheel urgent 5us every 1ms
+    interrupt clerk ordinary 10us every 1s
+    queue speed holds 1 overwrite
+    task measure urgent on wheel
+      send speed
+    end
+    task payroll ordinary on clerk priority 9
+      mask
+      compute 9500us
+      unmask
+    end
+    task display ordinary on speed deadline 2ms
+      compute 100us
+    end
+    """
+  stdout = """
+    Interrupt  Kernel    Received  Handled  Deferred  Most waiting  Best wait  Mean wait  Worst wait
+    wheel      urgent          11       11         0             1        0ns        0ns         0ns
+    clerk      ordinary         1        1         0             1        5us        5us         5us
+
+    Task     Kernel    Jobs  Strays  Missed  Best response  Mean response  Worst response  Deadline
+    payroll  ordinary     1       0       0         9.56ms         9.56ms          9.56ms         -
+    measure  urgent      11       0       0            5us            5us             5us         -
+    display  ordinary     2       0       0          105us        382.5us           660us       2ms
+
+    Queue  Reader   Holds  Sent  Read  Dropped  Overwritten  Most waiting  Best wait  Mean wait  Worst wait
+    speed  display      1    11     2        0            9             1        0ns    277.5us       555us
+
+    0 missed deadlines, 0 stray calls, 0 dropped messages
+
+    """
+  expect run_with_files("yard --until 10ms", [("yard", script)]) == CommandResult { stdout }
 }
 
 test "a response counts from its own event, through a chain that overwrites" {
