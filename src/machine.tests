@@ -1,6 +1,6 @@
 import ./model
 import ./parser
-import ./yards { Yard, random_yard }
+import ./yards { Pair, Yard, random_yard }
 
 // Runs a script on events, and returns every notice with its time.
 fn timeline(script: Str, events: [(Nanos, Line)]) -> List<(Nanos, Notice)> {
@@ -211,14 +211,14 @@ test "urgent handlers run at the same times as on a computer with no tasks" (see
   yard = each_kind_of_yard(seed)
   var bare = Yard { ..yard, tasks: [], queues: [] }
   for edit times in bare.handlers {
-    times[1] = if times[0] is none { 0 } else { none }
+    times.ordinary = if times.urgent is none { 0 } else { none }
   }
 
   expect yard.urgent_handlers() == bare.urgent_handlers()
 
   // Nor do the events that are only passed on make any difference to the rest.
   with_handlers = yard.urgent_handlers().filter(((_, notice)) => {
-    notice is :started(_, line) | :handled(_, line) and yard.handlers[line][0] is not none
+    notice is :started(_, line) | :handled(_, line) and yard.handlers[line].urgent is not none
   })
 
   expect with_handlers == bare.without_ordinary_events().urgent_handlers()
@@ -226,12 +226,12 @@ test "urgent handlers run at the same times as on a computer with no tasks" (see
 
 test "if no task strays, urgent jobs end at the same times with no ordinary work" (seed: u32) {
   yard = each(random_yard(seed), random_yard(seed).with_named_masks(seed))
-  var urgent = yard.tasks.filter(task => task.home == 0)
+  var urgent = yard.tasks.filter(task => task.home == :urgent)
   for edit task in urgent {
-    task.ops.retain(op => op is :compute(_) | :call(0, _) | :end)
+    task.ops.retain(op => op is :compute(_) | :call(:urgent, _) | :end)
   }
 
-  ordinary = yard.tasks.filter(task => task.home == 1)
+  ordinary = yard.tasks.filter(task => task.home == :ordinary)
   ends = Yard { ..yard, tasks: urgent + ordinary }.urgent_job_ends()
   expect ends == Yard { ..yard, tasks: urgent }.urgent_job_ends()
   expect ends == Yard { ..yard, tasks: urgent }.without_ordinary_events().urgent_job_ends()
@@ -243,15 +243,15 @@ test "a send to an ordinary reader never moves an urgent job, however slow or ma
   var yard = random_yard(seed).with_queues(seed)
   if each(false, true) { yard = yard.with_named_masks(seed) }
   for edit task in yard.tasks {
-    if task.home == 0 {
-      task.ops.retain(op => op is :compute(_) | :call(0, _) | :send(_) | :end)
+    if task.home == :urgent {
+      task.ops.retain(op => op is :compute(_) | :call(:urgent, _) | :send(_) | :end)
     }
   }
 
   var bare = copy yard
   for edit task in bare.tasks {
-    if task.home == 1 { task.ops = [:end] }
-    task.ops.retain(op => op is not :send(queue) or yard.tasks[yard.reader(queue)].home == 0)
+    if task.home == :ordinary { task.ops = [:end] }
+    task.ops.retain(op => op is not :send(queue) or yard.tasks[yard.reader(queue)].home == :urgent)
   }
 
   expect yard.urgent_job_ends() == bare.urgent_job_ends()
@@ -261,9 +261,9 @@ test "a send to an ordinary reader never moves an urgent job, however slow or ma
 fn Yard.without_ordinary_events(self) -> Yard {
   Yard {
     ..self,
-    handlers: @handlers.map(times => [times[0] else 0, none]),
+    handlers: @handlers.map(times => Pair<Int?> { urgent: times.urgent else 0, ordinary: none }),
     timers: @timers.map(_ => none),
-    events: model.arrivals(self).filter(((_, line)) => @handlers[line][0] is not none),
+    events: model.arrivals(self).filter(((_, line)) => @handlers[line].urgent is not none),
   }
 }
 

@@ -1,14 +1,14 @@
 // A slow, plain version of the computer, which shares no code with the real one. It goes one
 // nanosecond at a time, and keeps every event and message in a list with the time at which it
 // arrived.
-import ./yards { Op, Yard, YardTimer, kernel_names, time_text }
+import ./yards { Op, Pair, Yard, YardKernel, YardTimer, time_text }
 
 data Event { line: Int, arrival: Int }
 data Handler { event: Event, left: Int }
 data Message { event: Event, sent: Int }
 
 pub data TaskState {
-  kernel: Int,
+  kernel: YardKernel,
   jobs: List<Event> = [],
   step: Int = 0,
   spent: Int = 0,
@@ -37,13 +37,13 @@ pub data TraceLine { time: Int, text: Text, is_incident: Bool }
 pub data Model {
   yard: Yard,
   tasks: List<TaskState>,
-  handler_records: List<List<HandlerRecord>>,
+  handler_records: List<Pair<HandlerRecord>>,
   responses: List<List<Int>>,
   messages: List<List<Message>>,
   queue_records: List<QueueRecord>,
   now: Int = 0,
-  queues: List<List<Event>> = [[], []],
-  handlers: List<Handler?> = [none, none],
+  waiting_events: Pair<List<Event>> = Pair { urgent: [], ordinary: [] },
+  running: Pair<Handler?> = Pair { urgent: none, ordinary: none },
   masker: Int? = none,
   masked_lines: List<Int> = [],
   held_back: List<Int> = [],  // the line of each event that this mask has deferred
@@ -56,7 +56,7 @@ pub data Model {
 // This stands in for the command's 1,000,000, which would take the model far too long.
 pub const tick_limit = 100
 
-type Turn = start(kernel: Int) | handler(kernel: Int) | task(Int) | nobody
+type Turn = start(kernel: YardKernel) | handler(kernel: YardKernel) | task(Int) | nobody
 
 // Returns the time and line of each tick and event that reaches the computer, however busy it is.
 pub fn arrivals(yard: Yard) -> List<(Int, Int)> {
@@ -85,7 +85,10 @@ pub fn run(yard: Yard) -> Model {
   var model = Model {
     yard,
     tasks: yard.tasks.map(task => TaskState { kernel: task.home }),
-    handler_records: yard.handlers.map(_ => List.filled(2, HandlerRecord {})),
+    handler_records: yard.handlers.map(_ => Pair {
+      urgent: HandlerRecord {},
+      ordinary: HandlerRecord {},
+    }),
     responses: yard.tasks.map(_ => List<Int>()),
     messages: yard.queues.map(_ => List<Message>()),
     queue_records: yard.queues.map(_ => QueueRecord {}),
@@ -110,12 +113,12 @@ pub fn run(yard: Yard) -> Model {
     while model.try_instant_turn() {}
     if model.turn() is :nobody and events.all(((time, _)) => time <= model.now) { return model }
 
-    model.tick()
+    model.pass_nanosecond()
   }
 }
 
 fn Model.arrive(edit self, line: Int) {
-  @enqueue(0, Event { line, arrival: @now })
+  @receive(:urgent, Event { line, arrival: @now })
   @say("i{line} arrived")
   @show("i{line} arrived")
 }
@@ -126,25 +129,28 @@ fn Model.show(edit self, take text: Text, is_incident: Bool = false) {
   @trace.push(TraceLine { time: @now, text, is_incident })
 }
 
-fn Model.enqueue(edit self, kernel: Int, event: Event) {
-  @queues[kernel].push(event)
+fn Model.receive(edit self, kernel: YardKernel, event: Event) {
+  @waiting_events.of(kernel).push(event)
   is_held = @is_held(kernel, event)
-  edit record = @handler_records[event.line][kernel]
+  edit record = @handler_records[event.line].of(kernel)
   record.received += 1
   if is_held { record.deferred += 1 }
-  waiting = @queues[kernel].count(other => other.line == event.line)
+  waiting = @waiting_events.of(kernel).count(other => other.line == event.line)
   record.most_waiting = max(record.most_waiting, waiting)
 }
 
-fn Model.is_held(self, kernel: Int, event: Event) -> Bool {
-  kernel == 1 and @masked_lines.has(event.line)
+fn Model.is_held(self, kernel: YardKernel, event: Event) -> Bool {
+  kernel == :ordinary and @masked_lines.has(event.line)
 }
 
 fn Model.turn(self) -> Turn {
-  for kernel in 0..2 {
-    if @handlers[kernel] is not none { return :handler(kernel) }
-    if @queues[kernel].any(event => not @is_held(kernel, event)) { return :start(kernel) }
-    if kernel == 1 and @masker is some(task) { return :task(task) }
+  for kernel in YardKernel.all {
+    if @running.of(kernel) is not none { return :handler(kernel) }
+    if @waiting_events.of(kernel).any(event => not @is_held(kernel, event)) {
+      return :start(kernel)
+    }
+
+    if kernel == :ordinary and @masker is some(task) { return :task(task) }
     var best: Int? = none
     for id, state in @tasks {
       if state.kernel != kernel or not @has_work(id) { continue }
@@ -166,27 +172,30 @@ fn Model.has_work(self, id: Int) -> Bool {
     or (@yard.tasks[id].cause is :message(queue) and not @messages[queue].is_empty())
 }
 
-fn Model.first_in_queue(self, kernel: Int) -> Int {
-  @queues[kernel].find_min_by(event => (@is_held(kernel, event), event.line, event.arrival))
+// Returns the position of the waiting event that a kernel serves next.
+fn Model.next_event_at(self, kernel: YardKernel) -> Int {
+  @waiting_events.of(kernel)
+      .find_min_by(event => (@is_held(kernel, event), event.line, event.arrival))
     else panic("empty")
 }
 
 // This is false if the next event is only to be passed on.
 fn Model.is_handler_next(self) -> Bool {
   :start(kernel) = @turn() else return false
-  @yard.handlers[@queues[kernel][@first_in_queue(kernel)].line][kernel] is not none
+  event = @waiting_events.of(kernel)[@next_event_at(kernel)]
+  @yard.handlers[event.line].of(kernel) is not none
 }
 
 fn Model.try_instant_turn(edit self) -> Bool {
   match @turn() {
     :start(kernel) => {
-      event = @queues[kernel].remove(@first_in_queue(kernel))
-      @handlers[kernel] = Handler { event, left: @yard.handlers[event.line][kernel] else 0 }
-      @handler_records[event.line][kernel].waits.push(@now - event.arrival)
-      @say("i{event.line} started {kernel_names[kernel]}")
-      if @yard.handlers[event.line][kernel] is not none {
+      event = @waiting_events.of(kernel).remove(@next_event_at(kernel))
+      @running.of(kernel) = Handler { event, left: @yard.handlers[event.line].of(kernel) else 0 }
+      @handler_records[event.line].of(kernel).waits.push(@now - event.arrival)
+      @say("i{event.line} started {kernel.name}")
+      if @yard.handlers[event.line].of(kernel) is not none {
         wait = time_text(@now - event.arrival)
-        @show("i{event.line}'s {kernel_names[kernel]} handler started, after {wait}")
+        @show("i{event.line}'s {kernel.name} handler started, after {wait}")
       }
 
       @finish_handler_if_done(kernel)
@@ -197,21 +206,21 @@ fn Model.try_instant_turn(edit self) -> Bool {
   }
 }
 
-fn Model.finish_handler_if_done(edit self, kernel: Int) {
-  some(Handler { event, left: 0 }) = @handlers[kernel] else return
-  @handlers[kernel] = none
-  @say("i{event.line} handled {kernel_names[kernel]}")
+fn Model.finish_handler_if_done(edit self, kernel: YardKernel) {
+  some(Handler { event, left: 0 }) = @running.of(kernel) else return
+  @running.of(kernel) = none
+  @say("i{event.line} handled {kernel.name}")
   for id, task in @yard.tasks {
     if task.cause == :event(event.line) and task.home == kernel { @tasks[id].jobs.push(event) }
   }
 
-  is_passed_on = kernel == 0 and @yard.handlers[event.line][1] is not none
-  if is_passed_on { @enqueue(1, event) }
-  if is_passed_on and @is_held(1, event) {
+  is_passed_on = kernel == :urgent and @yard.handlers[event.line].ordinary is not none
+  if is_passed_on { @receive(:ordinary, event) }
+  if is_passed_on and @is_held(:ordinary, event) {
     @held_back.push(event.line)
     @show("i{event.line} was deferred: {@held_back.count(line => line == event.line)} waiting")
-  } else if @yard.handlers[event.line][kernel] is not none {
-    @show("i{event.line}'s {kernel_names[kernel]} handler ended")
+  } else if @yard.handlers[event.line].of(kernel) is not none {
+    @show("i{event.line}'s {kernel.name} handler ended")
   }
 }
 
@@ -225,15 +234,15 @@ fn Model.try_instant_step(edit self, id: Int) -> Bool {
   needed = match op {
     :compute(_) | :send(_) => @tasks[id].kernel
     :call(kernel, _) => kernel
-    :mask(_) | :unmask => 1
+    :mask(_) | :unmask => YardKernel.ordinary
     :end => @yard.tasks[id].home
   }
 
   if needed != @tasks[id].kernel {
     @tasks[id].kernel = needed
-    @say("t{id} crossed to {kernel_names[needed]} for {op.text()}")
-    @tasks[id].strays += needed
-    move = ["returned to the urgent", "strayed into the ordinary"][needed]
+    @say("t{id} crossed to {needed.name} for {op.text()}")
+    if needed == :ordinary { @tasks[id].strays += 1 }
+    move = if needed == :ordinary { "strayed into the ordinary" } else { "returned to the urgent" }
     cause = "{op.text()} (line {@yard.line_number(id, @tasks[id].step)})"
     @show("t{id} {move} kernel: {cause}", is_incident: true)
     return true
@@ -327,12 +336,12 @@ fn Model.show_response(edit self, id: Int, response: Int) {
   }
 }
 
-fn Model.tick(edit self) {
+fn Model.pass_nanosecond(edit self) {
   turn = @turn()
   @now += 1
   match turn {
     :handler(kernel) => {
-      if edit @handlers[kernel] is some(handler) { handler.left -= 1 }
+      if edit @running.of(kernel) is some(handler) { handler.left -= 1 }
       @finish_handler_if_done(kernel)
     }
     :task(id) => @tasks[id].spent += 1

@@ -1,7 +1,7 @@
 // What the command should print for a run of the plain model. It shares no code with the real
 // report.
 import ./model { Model }
-import ./yards { kernel_names, time_text }
+import ./yards { YardKernel, time_text }
 
 // Returns the lines before the summary.
 pub fn timeline(run: Model, is_tracing: Bool) -> List<Text> {
@@ -15,10 +15,11 @@ pub fn timeline(run: Model, is_tracing: Bool) -> List<Text> {
 pub fn summary(run: Model) -> List<Text> {
   var rows = List<Text>()
   for line, records in run.handler_records {
-    for kernel, record in records {
-      if run.yard.handlers[line][kernel] is none { continue }
+    for kernel in YardKernel.all {
+      if run.yard.handlers[line].of(kernel) is none { continue }
+      record = records.of(kernel)
       counts = "{record.received} {record.waits.size} {record.deferred} {record.most_waiting}"
-      rows.push("i{line} {kernel_names[kernel]} {counts} {spread(record.waits)}")
+      rows.push("i{line} {kernel.name} {counts} {spread(record.waits)}")
     }
   }
 
@@ -27,7 +28,7 @@ pub fn summary(run: Model) -> List<Text> {
       if task.priority != priority { continue }
       counts = "{run.responses[id].size} {run.tasks[id].strays} {run.tasks[id].missed}"
       deadline = task.deadline.map(time => time_text(time)) else "-"
-      rows.push("t{id} {kernel_names[task.home]} {counts} {spread(run.responses[id])} {deadline}")
+      rows.push("t{id} {task.home.name} {counts} {spread(run.responses[id])} {deadline}")
     }
   }
 

@@ -23,13 +23,14 @@ test "every figure in the tally is the plain model's" (seed: u32) {
 
   expected = model.run(yard)
   for line, pair in tally.handlers {
-    for kernel in Kernel.all {
-      (handler, record) = (pair.of(kernel), expected.handler_records[line][Int(kernel)])
+    records = expected.handler_records[line]
+    for (kernel, record) in [(Kernel.urgent, records.urgent), (Kernel.ordinary, records.ordinary)] {
+      handler = pair.of(kernel)
       expect_summary(handler.waits, record.waits)
       expect handler.deferred == record.deferred and handler.most_waiting == record.most_waiting
 
       // Each kernel handles every event that's meant for it, once.
-      is_meant = kernel == :urgent or yard.handlers[line][1] is not none
+      is_meant = kernel == :urgent or yard.handlers[line].ordinary is not none
       arrived = events.count(((_, source)) => source == line and is_meant)
       expect handler.received == arrived and handler.waits.count == arrived
     }

@@ -1,12 +1,20 @@
 // Random scripts and events, for tests. They're busy, so that ties and backlogs are common.
 import random { Rng }
 
-// Index 0 of a pair is the urgent kernel, and 1 is the ordinary one.
-pub const kernel_names: List<Text> = ["urgent", "ordinary"]
+// These are not the program's Kernel and PerKernel, since the plain model shares no code with it.
+pub type YardKernel = urgent | ordinary
+pub data Pair<T> { urgent: T, ordinary: T }
+
+pub fn Pair.of(self, kernel: YardKernel) -> edit T {
+  match kernel {
+    :urgent => @urgent
+    :ordinary => @ordinary
+  }
+}
 
 pub type Op =
   | compute(Int)
-  | call(kernel: Int, time: Int)
+  | call(kernel: YardKernel, time: Int)
   | send(queue: Int)
   | mask(line: Int?)  // none for a plain mask
   | unmask
@@ -14,7 +22,7 @@ pub type Op =
 
 pub type Cause = event(line: Int) | message(queue: Int)
 
-pub data YardTask { home: Int, cause: Cause, priority: Int, deadline: Int?, ops: List<Op> }
+pub data YardTask { home: YardKernel, cause: Cause, priority: Int, deadline: Int?, ops: List<Op> }
 
 pub data YardTimer { from: Int?, period: Int }
 
@@ -23,7 +31,7 @@ pub data YardQueue { holds: Int, overwrites: Bool }
 // Interrupts are named i0, i1…, queues q0, q1… and tasks t0, t1…. Each event is a time and an
 // interrupt.
 pub data Yard {
-  handlers: List<[Int?; 2]>,
+  handlers: List<Pair<Int?>>,
   timers: List<YardTimer?>,
   tasks: List<YardTask>,
   events: List<(Int, Int)>,
@@ -52,17 +60,18 @@ pub fn Yard.with_queues(take self, seed: Int) -> Yard {
   for queue in 0..1 + rng.below(4 + @tasks.size / 8) {
     holds = if rng.chance(0.2) { 1_000_000_000_000 } else { 1 + rng.below(3) }
     @queues.push(YardQueue { holds, overwrites: rng.chance(0.5) })
-    reader = random_task(home: rng.below(2), cause: :message(queue), edit rng)
+    reader = random_task(home: random_kernel(edit rng), cause: :message(queue), edit rng)
     @tasks.insert(rng.below(@tasks.size + 1), reader)
   }
 
   // A reader only sends to the queues that follow its own in this list, so there's no loop.
   var order = List.filled_by(@queues.size, queue => queue)
   rng.shuffle(edit order)
-  homes = List.filled_by(@queues.size, queue => @tasks[@reader(queue)].home)
+  reader_homes = List.filled_by(@queues.size, queue => @tasks[@reader(queue)].home)
   for edit task in @tasks {
     first = if task.cause is :message(own) { (order.find(own) else panic("lost")) + 1 } else { 0 }
-    targets = order[first..].filter(queue => homes[queue] >= task.home)
+    targets =
+      order[first..].filter(queue => task.home == :urgent or reader_homes[queue] == :ordinary)
     for _ in 0..rng.below(3) {
       target = rng.choice(targets) else break
       task.ops.insert(rng.below(task.ops.size), :send(target))
@@ -134,20 +143,25 @@ fn random_until(last_event: Int, edit rng: Rng) -> Int? {
   }
 }
 
-fn random_handlers(edit rng: Rng) -> [Int?; 2] {
-  var times: [Int?; 2] = [rng.below(4), rng.below(4)]
-  if rng.chance(0.6) { times[rng.below(2)] = none }
+fn random_kernel(edit rng: Rng) -> YardKernel { YardKernel.all[rng.below(2)] }
+
+fn random_handlers(edit rng: Rng) -> Pair<Int?> {
+  var times = Pair<Int?> { urgent: rng.below(4), ordinary: rng.below(4) }
+  if rng.chance(0.6) { times.of(random_kernel(edit rng)) = none }
   times
 }
 
-fn task_on_interrupt(handlers: [[Int?; 2]], edit rng: Rng) -> YardTask {
+fn task_on_interrupt(handlers: [Pair<Int?>], edit rng: Rng) -> YardTask {
   line = rng.below(handlers.size)
-  var home = rng.below(2)
-  if handlers[line][home] is none { home = 1 - home }
+  var home = random_kernel(edit rng)
+  if handlers[line].of(home) is none {
+    home = if home == :urgent { :ordinary } else { :urgent }
+  }
+
   random_task(home, :event(line), edit rng)
 }
 
-fn random_task(home: Int, cause: Cause, edit rng: Rng) -> YardTask {
+fn random_task(home: YardKernel, cause: Cause, edit rng: Rng) -> YardTask {
   var ops = List<Op>(), is_masked = false
   for _ in 0..rng.below(7) {
     match rng.below(4) {
@@ -155,8 +169,9 @@ fn random_task(home: Int, cause: Cause, edit rng: Rng) -> YardTask {
         ops.push(if is_masked { :unmask } else { :mask(none) })
         is_masked = not is_masked
       }
-      1 if home == 0 and not is_masked => ops.push(:call(0, rng.below(longest_service + 1)))
-      2 => ops.push(:call(1, rng.below(longest_service + 1)))
+      1 if home == :urgent and not is_masked =>
+        ops.push(:call(:urgent, rng.below(longest_service + 1)))
+      2 => ops.push(:call(:ordinary, rng.below(longest_service + 1)))
       else => ops.push(:compute(rng.below(12)))
     }
   }
@@ -170,7 +185,7 @@ fn random_task(home: Int, cause: Cause, edit rng: Rng) -> YardTask {
 pub fn Op.text(self) -> Text {
   match self {
     :compute(time) => "compute {time}ns"
-    :call(kernel, time) => "call {kernel_names[kernel]}{time}"
+    :call(kernel, time) => "call {kernel.name}{time}"
     :send(queue) => "send q{queue}"
     :mask(none) => "mask"
     :mask(some(line)) => "mask i{line}"
@@ -201,8 +216,8 @@ pub fn Yard.script(self) -> Text {
   var text = ""
   for line, times in @handlers {
     text += "interrupt i{line}"
-    for kernel, name in kernel_names {
-      if times[kernel] is some(time) { text += " {name} {time}ns" }
+    for kernel in YardKernel.all {
+      if times.of(kernel) is some(time) { text += " {kernel.name} {time}ns" }
     }
 
     if @timers[line] is some(timer) {
@@ -213,7 +228,8 @@ pub fn Yard.script(self) -> Text {
     text += "\n"
   }
 
-  for name in kernel_names {
+  for kernel in YardKernel.all {
+    name = kernel.name
     for time in 0..=longest_service { text += "service {name}{time} {name} {time}ns\n" }
   }
 
@@ -227,7 +243,7 @@ pub fn Yard.script(self) -> Text {
       :message(queue) => "q{queue}"
     }
 
-    text += "task t{id} {kernel_names[task.home]} on {source} priority {task.priority}"
+    text += "task t{id} {task.home.name} on {source} priority {task.priority}"
     if task.deadline is some(time) { text += " deadline {time}ns" }
     text += "\n"
     for op in task.ops { text += "{op.text()}\n" }

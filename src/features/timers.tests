@@ -3,7 +3,7 @@ import random
 import server/scenarios { CommandResult }
 import ../main { refusal, run_script, run_with_files, run_yard, with_small_limit }
 import ../nanos
-import ../yards { Yard, random_yard }
+import ../yards { Pair, Yard, random_yard }
 
 with scenarios
 
@@ -214,22 +214,22 @@ test "nothing is spared a tick: a run goes just as it does with a later --until"
 fn Yard.urgent_job_ends(self) -> List<(Int, Text)> {
   @trace().filter(((_, words)) => {
     (task, some(_)) = words.cut_text(" finished") else return false
-    @tasks[task.trim_prefix("t").to_int() else panic("not a task")].home == 0
+    @tasks[task.trim_prefix("t").to_int() else panic("not a task")].home == :urgent
   })
 }
 
 test "if no task strays, adding an ordinary event never moves an urgent job's end" (seed: u32) {
   var yard = each_yard_with_no_until(seed), rng = random.new(seed + (2 << 32))
   for edit task in yard.tasks {
-    if task.home == 0 {
-      task.ops.retain(op => op is :compute(_) | :call(0, _) | :send(_) | :end)
+    if task.home == :urgent {
+      task.ops.retain(op => op is :compute(_) | :call(:urgent, _) | :send(_) | :end)
     }
   }
 
-  yard.handlers.push([none, rng.below(50)])
+  yard.handlers.push(Pair { urgent: none, ordinary: rng.below(50) })
   yard.timers.push(none)
   lines = List.filled_by(yard.handlers.size, line => line)
-  ordinary = lines.filter(line => yard.handlers[line][0] is none)
+  ordinary = lines.filter(line => yard.handlers[line].urgent is none)
   added = (max(yard.end_of_input() + rng.below(200) - 100, 0), ordinary[rng.below(ordinary.size)])
   busier = Yard { ..yard, events: (yard.events + [added]).sorted_by(((time, _)) => time) }
   with_small_limit(() => {
