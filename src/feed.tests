@@ -1,6 +1,6 @@
 import random
 import ./model
-import ./yards { random_yard }
+import ./yards { small_yard }
 
 const plain = "interrupt wheel urgent 1us\n"
 
@@ -38,7 +38,7 @@ test "a timer stops before the largest time" {
 }
 
 test "ticks and events arrive as they do in the plain model" (seed: u32) {
-  yard = random_yard(seed)
+  yard = small_yard(seed, :plain)
   expect arrivals(yard.script(), yard.events_file(), yard.until.map(time => Nanos(time)))
     == model.arrivals(yard).map(((time, line)) => (Nanos(time), Line(line)))
 }

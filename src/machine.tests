@@ -1,6 +1,6 @@
 import ./model
 import ./parser
-import ./yards { Pair, Yard, random_yard }
+import ./yards { Pair, Yard, each_small_yard, small_yard }
 
 // Runs a script on events, and returns every notice with its time.
 fn timeline(script: Str, events: [(Nanos, Line)]) -> List<(Nanos, Notice)> {
@@ -191,13 +191,8 @@ fn describe(script: Script, notice: Notice) -> Text {
   }
 }
 
-fn each_kind_of_yard(seed: Int) -> Yard {
-  yard = each(random_yard(seed), random_yard(seed).with_queues(seed))
-  each(yard, yard.with_named_masks(seed))
-}
-
 test "the machine does just what the plain model does" (seed: u32) {
-  yard = each_kind_of_yard(seed).with_timers_stopped()
+  yard = each_small_yard(seed).with_timers_stopped()
   script = parser.parse(yard.script())
   expect yard.timeline().map(((time, notice)) => "{time}: {describe(script, notice)}")
     == model.run(yard).log
@@ -208,7 +203,7 @@ fn Yard.urgent_handlers(self) -> List<(Nanos, Notice)> {
 }
 
 test "urgent handlers run at the same times as on a computer with no tasks" (seed: u32) {
-  yard = each_kind_of_yard(seed)
+  yard = each_small_yard(seed)
   var bare = Yard { ..yard, tasks: [], queues: [] }
   for edit times in bare.handlers {
     times.ordinary = if times.urgent is none { 0 } else { none }
@@ -225,12 +220,8 @@ test "urgent handlers run at the same times as on a computer with no tasks" (see
 }
 
 test "if no task strays, urgent jobs end at the same times with no ordinary work" (seed: u32) {
-  yard = each(random_yard(seed), random_yard(seed).with_named_masks(seed))
-  var urgent = yard.tasks.filter(task => task.home == :urgent)
-  for edit task in urgent {
-    task.ops.retain(op => op is :compute(_) | :call(:urgent, _) | :end)
-  }
-
+  yard = small_yard(seed, each(:plain, :named_masks)).without_strays()
+  urgent = yard.tasks.filter(task => task.home == :urgent)
   ordinary = yard.tasks.filter(task => task.home == :ordinary)
   ends = Yard { ..yard, tasks: urgent + ordinary }.urgent_job_ends()
   expect ends == Yard { ..yard, tasks: urgent }.urgent_job_ends()
@@ -240,14 +231,7 @@ test "if no task strays, urgent jobs end at the same times with no ordinary work
 test "a send to an ordinary reader never moves an urgent job, however slow or masked the reader is" (
   seed: u32,
 ) {
-  var yard = random_yard(seed).with_queues(seed)
-  if each(false, true) { yard = yard.with_named_masks(seed) }
-  for edit task in yard.tasks {
-    if task.home == :urgent {
-      task.ops.retain(op => op is :compute(_) | :call(:urgent, _) | :send(_) | :end)
-    }
-  }
-
+  yard = small_yard(seed, each(:queues, :queues_and_named_masks)).without_strays()
   var bare = copy yard
   for edit task in bare.tasks {
     if task.home == :ordinary { task.ops = [:end] }

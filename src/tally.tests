@@ -2,7 +2,7 @@ import sim
 import ./model
 import ./parser
 import ./room { spare_room, uneven_time }
-import ./yards { random_yard }
+import ./yards { each_small_yard, small_yard }
 
 fn expect_summary(times: Times, all: [Int]) {
   expect times.count == all.size
@@ -12,7 +12,7 @@ fn expect_summary(times: Times, all: [Int]) {
 }
 
 test "every figure in the tally is the plain model's" (seed: u32) {
-  yard = random_yard(seed).with_timers_stopped()
+  yard = each_small_yard(seed).with_timers_stopped()
   var machine = Machine(parser.parse(yard.script())), tally = Tally(machine.script)
   events = model.arrivals(yard)
   for (time, line) in events {
@@ -78,7 +78,7 @@ test "evenly spaced events take less than a byte each, wherever they wait" (
   gap: u8,
   is_masked: Bool,
 ) {
-  script = random_yard(seed).script() + if is_masked { hog } else { "" }
+  script = small_yard(seed, :plain).script() + if is_masked { hog } else { "" }
   expect memory_for(script, count: 5_000, gap) < 5_000
 }
 
@@ -135,7 +135,7 @@ test "a backlog that has passed down a chain of queues leaves no memory behind i
 }
 
 test "no backlog of events, jobs or messages leaves memory behind where it waited" (seed: u32) {
-  var tally = tally_after_backlog(random_yard(seed).with_queues(seed).script())
+  var tally = tally_after_backlog(small_yard(seed, :queues).script())
   for edit pair in tally.handlers {
     for kernel in Kernel.all {
       expect spare_room(time => pair.of(kernel).waiting.push(time)) < 100

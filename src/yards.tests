@@ -41,21 +41,41 @@ pub data Yard {
 
 const longest_service = 6
 
-pub fn random_yard(seed: Int) -> Yard {
+// Every kind of random yard. Each has timers, plain masks and strays, and the columns say what
+// else.
+pub table YardKind       | has_events: Bool | has_queues: Bool | has_named_masks: Bool {
+  plain                  | true             | false            | false
+  queues                 | true             | true             | false
+  named_masks            | true             | false            | true
+  queues_and_named_masks | true             | true             | true
+  no_events              | false            | false            | false
+}
+
+// Runs the calling test once for each kind.
+pub fn each_small_yard(seed: Int) -> Yard { small_yard(seed, each(YardKind.all)) }
+
+pub fn small_yard(seed: Int, kind: YardKind) -> Yard {
   var rng = random.new(seed)
   sizes = Sizes { interrupts: 1 + rng.below(4), tasks: rng.below(6), events: rng.below(30) }
-  yard_of(sizes, timer_chance: 0.25, edit rng)
+  plain_yard(sizes, timer_chance: 0.25, edit rng).of_kind(kind, seed)
 }
 
 // Returns a yard whose interrupts and tasks both fill more than one word of a bitmap.
-pub fn large_yard(seed: Int) -> Yard {
+pub fn large_yard(seed: Int, kind: YardKind) -> Yard {
   var rng = random.new(seed)
   sizes = Sizes { interrupts: 65 + rng.below(80), tasks: 65 + rng.below(80), events: 150 }
-  yard_of(sizes, timer_chance: 0.03, edit rng)
+  plain_yard(sizes, timer_chance: 0.03, edit rng).of_kind(kind, seed)
 }
 
-// Returns the yard with some queues and their readers, and with sends all over its tasks.
-pub fn Yard.with_queues(take self, seed: Int) -> Yard {
+fn Yard.of_kind(take self, kind: YardKind, seed: Int) -> Yard {
+  if not kind.has_events { @events.clear() }
+  if kind.has_queues { @add_queues(seed) }
+  if kind.has_named_masks { @name_masks(seed) }
+  self
+}
+
+// Adds some queues and their readers, and sends all over the tasks.
+fn Yard.add_queues(edit self, seed: Int) {
   var rng = random.new(-1 - seed)
   for queue in 0..1 + rng.below(4 + @tasks.size / 8) {
     holds = if rng.chance(0.2) { 1_000_000_000_000 } else { 1 + rng.below(3) }
@@ -77,13 +97,11 @@ pub fn Yard.with_queues(take self, seed: Int) -> Yard {
       task.ops.insert(rng.below(task.ops.size), :send(target))
     }
   }
-
-  self
 }
 
-// Returns the yard with a name on most of its masks. Half of those are of a timer, if there is one,
-// so that they hold something back even among many interrupts.
-pub fn Yard.with_named_masks(take self, seed: Int) -> Yard {
+// Puts a name on most of the masks. Half of those are of a timer, if there is one, so that they
+// hold something back even among many interrupts.
+fn Yard.name_masks(edit self, seed: Int) {
   var rng = random.new(seed + (1 << 32))
   lines = List.filled_by(@handlers.size, line => line)
   timers = lines.filter(line => @timers[line] is not none)
@@ -92,6 +110,15 @@ pub fn Yard.with_named_masks(take self, seed: Int) -> Yard {
       if op is not :mask(_) or rng.chance(0.25) { continue }
       is_timer = not timers.is_empty() and rng.chance(0.5)
       op = :mask(if is_timer { rng.choice(timers) } else { rng.choice(lines) })
+    }
+  }
+}
+
+// Returns the yard without the steps that would take an urgent task into the ordinary kernel.
+pub fn Yard.without_strays(take self) -> Yard {
+  for edit task in @tasks {
+    if task.home == :urgent {
+      task.ops.retain(op => op is :compute(_) | :call(:urgent, _) | :send(_) | :end)
     }
   }
 
@@ -113,7 +140,7 @@ pub fn Yard.reader(self, queue: Int) -> Int {
 
 data Sizes { interrupts: Int, tasks: Int, events: Int }
 
-fn yard_of(sizes: Sizes, timer_chance: F64, edit rng: Rng) -> Yard {
+fn plain_yard(sizes: Sizes, timer_chance: F64, edit rng: Rng) -> Yard {
   handlers = List.filled_by(sizes.interrupts, _ => random_handlers(edit rng))
   tasks = List.filled_by(sizes.tasks, _ => task_on_interrupt(handlers, edit rng))
   longest_gap = 1 + rng.below(30)

@@ -5,7 +5,7 @@ import server/scenarios { CommandResult, run_command, write_file }
 import ../main {
   refusal, run_script, run_with_files, run_yard, with_small_limit, yard_events, yard_script,
 }
-import ../yards { Yard, random_yard }
+import ../yards { Yard, small_yard }
 
 with scenarios
 
@@ -102,7 +102,7 @@ fn retyped(text: Str, endings: [Str], edit rng: Rng) -> Text {
 }
 
 test "comments and line endings never hide a line" (seed: u32) {
-  yard = Yard { ..random_yard(seed), until: none }
+  yard = Yard { ..small_yard(seed, :plain), until: none }
   var rng = random.new(seed)
   with_small_limit(() => {
     plain = run_yard(yard, is_tracing: true)

@@ -3,7 +3,7 @@ import server/scenarios
 import ../main { run_yard, summary_rows, with_small_limit }
 import ../model
 import ../printout
-import ../yards { Yard, large_yard, random_yard }
+import ../yards { Yard, large_yard, small_yard }
 
 with scenarios
 
@@ -33,27 +33,44 @@ fn expect_plain_output(yard: Yard) {
   })
 }
 
+// Each size and kind has a test of its own, so that each gets a whole test's share of seeds.
+
 test "the output is the plain model's for a small yard" (seed: u32) {
-  expect_plain_output(random_yard(seed))
+  expect_plain_output(small_yard(seed, :plain))
 }
 
 test "the output is the plain model's for a small yard with queues" (seed: u32) {
-  expect_plain_output(random_yard(seed).with_queues(seed))
+  expect_plain_output(small_yard(seed, :queues))
 }
 
 test "the output is the plain model's for a small yard with named masks" (seed: u32) {
-  yard = each(random_yard(seed), random_yard(seed).with_queues(seed))
-  expect_plain_output(yard.with_named_masks(seed))
+  expect_plain_output(small_yard(seed, :named_masks))
+}
+
+test "the output is the plain model's for a small yard with queues and named masks" (seed: u32) {
+  expect_plain_output(small_yard(seed, :queues_and_named_masks))
+}
+
+test "the output is the plain model's for a small yard with no events" (seed: u32) {
+  expect_plain_output(small_yard(seed, :no_events))
 }
 
 test "the output is the plain model's for a large yard" (seed: u32) {
-  expect_plain_output(large_yard(seed))
+  expect_plain_output(large_yard(seed, :plain))
 }
 
 test "the output is the plain model's for a large yard with queues" (seed: u32) {
-  expect_plain_output(large_yard(seed).with_queues(seed))
+  expect_plain_output(large_yard(seed, :queues))
 }
 
 test "the output is the plain model's for a large yard with named masks" (seed: u32) {
-  expect_plain_output(large_yard(seed).with_named_masks(seed))
+  expect_plain_output(large_yard(seed, :named_masks))
+}
+
+test "the output is the plain model's for a large yard with queues and named masks" (seed: u32) {
+  expect_plain_output(large_yard(seed, :queues_and_named_masks))
+}
+
+test "the output is the plain model's for a large yard with no events" (seed: u32) {
+  expect_plain_output(large_yard(seed, :no_events))
 }

@@ -3,7 +3,7 @@ import server/scenarios { CommandResult }
 import ../main { refusal, run_script, run_yard, with_small_limit, yard_events, yard_script }
 import ../model
 import ../nanos
-import ../yards { random_yard }
+import ../yards { each_small_yard }
 
 with scenarios
 
@@ -64,7 +64,7 @@ test "an ordinary task may not call an urgent service" {
 }
 
 test "every crossing in the plain model is printed, and no other" (seed: u32) {
-  yard = random_yard(seed)
+  yard = each_small_yard(seed)
   with_small_limit(() => {
     script_lines = yard.script().lines().map(line => Text(line))
     var crossings = List<Text>()

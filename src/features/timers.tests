@@ -3,7 +3,7 @@ import random
 import server/scenarios { CommandResult }
 import ../main { refusal, run_script, run_with_files, run_yard, with_small_limit }
 import ../nanos
-import ../yards { Pair, Yard, random_yard }
+import ../yards { Pair, Yard, each_small_yard }
 
 with scenarios
 
@@ -197,13 +197,8 @@ fn Yard.trace(self) -> List<(Int, Text)> {
   })
 }
 
-fn each_yard_with_no_until(seed: Int) -> Yard {
-  yard = Yard { ..random_yard(seed), until: none }
-  each(yard, yard.with_queues(seed).with_named_masks(seed), Yard { ..yard, events: [] })
-}
-
 test "nothing is spared a tick: a run goes just as it does with a later --until" (seed: u32) {
-  yard = each_yard_with_no_until(seed)
+  yard = Yard { ..each_small_yard(seed), until: none }
   with_small_limit(() => {
     trace = yard.trace()
     longer = Yard { ..yard, until: (trace.last()?.0 else 0) + 100 }
@@ -211,7 +206,8 @@ test "nothing is spared a tick: a run goes just as it does with a later --until"
   })
 }
 
-fn Yard.urgent_job_ends(self) -> List<(Int, Text)> {
+// Returns the lines of the trace that say that an urgent task finished.
+fn Yard.urgent_finish_lines(self) -> List<(Int, Text)> {
   @trace().filter(((_, words)) => {
     (task, some(_)) = words.cut_text(" finished") else return false
     @tasks[task.trim_prefix("t").to_int() else panic("not a task")].home == :urgent
@@ -219,13 +215,8 @@ fn Yard.urgent_job_ends(self) -> List<(Int, Text)> {
 }
 
 test "if no task strays, adding an ordinary event never moves an urgent job's end" (seed: u32) {
-  var yard = each_yard_with_no_until(seed), rng = random.new(seed + (2 << 32))
-  for edit task in yard.tasks {
-    if task.home == :urgent {
-      task.ops.retain(op => op is :compute(_) | :call(:urgent, _) | :send(_) | :end)
-    }
-  }
-
+  var yard = Yard { ..each_small_yard(seed), until: none }.without_strays()
+  var rng = random.new(seed + (2 << 32))
   yard.handlers.push(Pair { urgent: none, ordinary: rng.below(50) })
   yard.timers.push(none)
   lines = List.filled_by(yard.handlers.size, line => line)
@@ -234,7 +225,7 @@ test "if no task strays, adding an ordinary event never moves an urgent job's en
   busier = Yard { ..yard, events: (yard.events + [added]).sorted_by(((time, _)) => time) }
   with_small_limit(() => {
     // Whichever run lasts longer has more ticks, and so may have more jobs at its end.
-    (before, after) = (yard.urgent_job_ends(), busier.urgent_job_ends())
+    (before, after) = (yard.urgent_finish_lines(), busier.urgent_finish_lines())
     expect after.first_items(before.size) == before.first_items(after.size)
   })
 }
