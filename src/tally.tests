@@ -4,6 +4,24 @@ import ./parser
 import ./room { spare_room, uneven_time }
 import ./yards { each_small_yard, small_yard }
 
+// A machine, and a tally that records all its notices.
+type Rig { machine: Machine, tally: Tally }
+
+fn Rig.new(text: Str) -> Rig {
+  script = parser.parse(text)
+  Rig { tally: Tally(script), machine: Machine(script) }
+}
+
+// Delivers the events, and does all the work that they cause.
+fn Rig.run(edit self, events: [(Int, Int)]) {
+  edit tally = @tally
+  for (time, line) in events {
+    @machine.deliver(time, line, (state, notice) => { _ = tally.record(state, notice) })
+  }
+
+  @machine.drain((state, notice) => { _ = tally.record(state, notice) })
+}
+
 fn expect_summary(times: Times, all: [Int]) {
   expect times.count == all.size
   if all.is_empty() { return }
@@ -13,16 +31,12 @@ fn expect_summary(times: Times, all: [Int]) {
 
 test "every figure in the tally is the plain model's" (seed: u32) {
   yard = each_small_yard(seed).with_timers_stopped()
-  var machine = Machine(parser.parse(yard.script())), tally = Tally(machine.script)
   events = model.arrivals(yard)
-  for (time, line) in events {
-    machine.deliver(time, line, (state, notice) => { _ = tally.record(state, notice) })
-  }
-
-  machine.drain((state, notice) => { _ = tally.record(state, notice) })
+  var rig = Rig(yard.script())
+  rig.run(events)
 
   expected = model.run(yard)
-  for line, pair in tally.handlers {
+  for line, pair in rig.tally.handlers {
     records = expected.handler_records[line]
     for (kernel, record) in [(Kernel.urgent, records.urgent), (Kernel.ordinary, records.ordinary)] {
       handler = pair.of(kernel)
@@ -37,8 +51,8 @@ test "every figure in the tally is the plain model's" (seed: u32) {
   }
 
   for id, declared in yard.tasks {
-    task =
-      tally.tasks[machine.script.tasks.find_where(task => task.name == "t{id}") else panic("lost")]
+    at = rig.machine.script.tasks.find_where(task => task.name == "t{id}") else panic("lost")
+    task = rig.tally.tasks[at]
     responses = expected.responses[id]
     expect_summary(task.responses, responses)
     expect task.missed == responses.count(response => response > (declared.deadline else response))
@@ -55,16 +69,12 @@ test "the mean of the largest times doesn't overflow" {
 // Returns the bytes that it takes to run and time a script, if each interrupt gets `count` events,
 // one every `gap`.
 fn memory_for(script: Str, count: Int, gap: Nanos) -> Int {
-  var machine = Machine(parser.parse(script)), tally = Tally(machine.script)
-  sim.bytes_allocated(() => {
-    for round in 0..count {
-      for line in 0..machine.script.interrupts.size {
-        machine.deliver(round * gap, line, (state, notice) => { _ = tally.record(state, notice) })
-      }
-    }
+  var rig = Rig(script), events = List<(Int, Int)>()
+  for round in 0..count {
+    for line in 0..rig.machine.script.interrupts.size { events.push((round * gap, line)) }
+  }
 
-    machine.drain((state, notice) => { _ = tally.record(state, notice) })
-  })
+  sim.bytes_allocated(() => rig.run(events))
 }
 
 const hog = "interrupt go ordinary 0ns\ntask hog ordinary on go\nmask\ncompute 1s\nunmask\nend\n"
@@ -101,18 +111,13 @@ test "a queue's memory goes by what's waiting, and not by its size or the run's 
 
 // Runs a script on 2,000 uneven events for each interrupt, which come while `hog` has masked.
 fn tally_after_backlog(script: Str) -> Tally {
-  var machine = Machine(parser.parse(hog + script)), tally = Tally(machine.script)
-  machine.deliver(0, 0, (state, notice) => { _ = tally.record(state, notice) })
+  var rig = Rig(hog + script), events: List<(Int, Int)> = [(0, 0)]
   for round in 1..=2_000 {
-    for line in 1..machine.script.interrupts.size {
-      machine.deliver(uneven_time(round), line, (state, notice) => {
-        _ = tally.record(state, notice)
-      })
-    }
+    for line in 1..rig.machine.script.interrupts.size { events.push((uneven_time(round), line)) }
   }
 
-  machine.drain((state, notice) => { _ = tally.record(state, notice) })
-  tally
+  rig.run(events)
+  rig.tally
 }
 
 fn QueueTally.spare_room(edit self) -> Int {
