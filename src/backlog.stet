@@ -1,68 +1,68 @@
-// The events that wait for one kernel. Each interrupt line has a counter, and a bit that's set
-// while the counter isn't zero, so a backlog takes the same room however many events are in it.
+// The events that wait for one kernel. Each interrupt has a counter, and a bit that's set while the
+// counter isn't zero, so a backlog takes the same room however many events are in it.
 import ./bitmap { Bitmap }
-
-// An interrupt's number. Lower lines are served first.
-pub type Line = Size
+import ./script { InterruptId }
 
 pub type Backlog { pending: Bitmap, counts: List<Int> }
   claim @counts.size == @pending.capacity
-  claim every line, count in @counts { count >= 0 and @pending.has(line) == (count > 0) }
+  claim every interrupt, count in @counts { count >= 0 and @pending.has(interrupt) == (count > 0) }
 
-pub fn Backlog.new(line_count: Size) -> Backlog {
-  claim every line: Line { result.count(line) == 0 }
+pub fn Backlog.new(interrupt_count: Size) -> Backlog {
+  claim every interrupt: InterruptId { result.count(interrupt) == 0 }
 
-  Backlog { pending: Bitmap(line_count), counts: List.filled(line_count, 0) }
+  Backlog { pending: Bitmap(interrupt_count), counts: List.filled(interrupt_count, 0) }
 }
 
-// Returns how many events wait on a line. None do on a line that doesn't exist.
-pub fn Backlog.count(self, line: Line) -> Int { @counts.get(line) else 0 }
+// Returns how many of an interrupt's events wait. None do if there's no such interrupt.
+pub fn Backlog.count(self, interrupt: InterruptId) -> Int { @counts.get(interrupt) else 0 }
 
-// Returns the lowest line that has an event waiting.
-pub fn Backlog.next(self) -> Line? {
-  claim if result is some(line) { @count(line) > 0 }
-  claim every line: Line {
-    if @count(line) != 0 { result is some(next) and next <= line }
+// Returns the first interrupt that has an event waiting.
+pub fn Backlog.next(self) -> InterruptId? {
+  claim if result is some(interrupt) { @count(interrupt) > 0 }
+  claim every interrupt: InterruptId {
+    if @count(interrupt) != 0 { result is some(next) and next <= interrupt }
   }
 
   @pending.lowest()
 }
 
-// Returns the lowest line other than `skipped` that has an event waiting.
-pub fn Backlog.next_except(self, skipped: Line) -> Line? {
-  claim if result is some(line) { @count(line) > 0 and line != skipped }
-  claim every line: Line {
-    if @count(line) != 0 and line != skipped { result is some(next) and next <= line }
+// Returns the first interrupt other than `skipped` that has an event waiting.
+pub fn Backlog.next_except(self, skipped: InterruptId) -> InterruptId? {
+  claim if result is some(interrupt) { @count(interrupt) > 0 and interrupt != skipped }
+  claim every interrupt: InterruptId {
+    if @count(interrupt) != 0 and interrupt != skipped {
+      result is some(next) and next <= interrupt
+    }
   }
 
   @pending.lowest_except(skipped)
 }
 
-// Returns the lowest line from `first` on that has an event waiting.
-pub fn Backlog.next_from(self, first: Line) -> Line? {
-  claim if result is some(line) { @count(line) > 0 and line >= first }
-  claim every line: Line {
-    if @count(line) != 0 and line >= first { result is some(next) and next <= line }
+// Returns the first interrupt from `start` on that has an event waiting.
+pub fn Backlog.next_from(self, start: InterruptId) -> InterruptId? {
+  claim if result is some(interrupt) { @count(interrupt) > 0 and interrupt >= start }
+  claim every interrupt: InterruptId {
+    if @count(interrupt) != 0 and interrupt >= start { result is some(next) and next <= interrupt }
   }
 
-  @pending.lowest_from(first)
+  @pending.lowest_from(start)
 }
 
-pub fn Backlog.post(edit self, line: Line) {
-  claim every other: Line {
-    @count(other) == (old self).count(other) + Int(other == line)
+pub fn Backlog.post(edit self, interrupt: InterruptId) {
+  claim every other: InterruptId {
+    @count(other) == (old self).count(other) + Int(other == interrupt)
   }
 
-  @counts[line] += 1
-  @pending.add(line)
+  @counts[interrupt] += 1
+  @pending.add(interrupt)
 }
 
-pub fn Backlog.remove_one(edit self, line: Line) {
-  require @count(line) > 0
-  claim every other: Line {
-    @count(other) == (old self).count(other) - Int(other == line)
+pub fn Backlog.remove_one(edit self, interrupt: InterruptId) {
+  require @count(interrupt) > 0
+  claim every other: InterruptId {
+    @count(other) == (old self).count(other) - Int(other == interrupt)
   }
 
-  @counts[line] -= 1
-  if @counts[line] == 0 { @pending.remove(line) }
+  @counts[interrupt] -= 1
+  if @counts[interrupt] == 0 { @pending.remove(interrupt) }
 }

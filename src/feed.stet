@@ -1,14 +1,13 @@
 // Merges the lines of an events file with the script's timers, in order of time.
-import ./backlog { Line }
 import ./nanos { Nanos }
 import ./parser { InvalidLine }
-import ./script { Script, Timer }
+import ./script { InterruptId, Script, Timer }
 
 // The next time that a timer fires.
-data Tick { time: Nanos, line: Line, period: Nanos }
+data Tick { time: Nanos, interrupt: InterruptId, period: Nanos }
 
 fn is_earlier(a: Tick, b: Tick) -> Bool {
-  a.time < b.time or (a.time == b.time and a.line < b.line)
+  a.time < b.time or (a.time == b.time and a.interrupt < b.interrupt)
 }
 
 // A timer that starts at 0 only because the script doesn't say when.
@@ -18,7 +17,7 @@ data DefaultTimer { name: Text, period: Nanos }
 const max_periods_before_events = 100_000_000
 
 pub type Feed {
-  lines: Map<List<u8>, Line>,
+  interrupts: Map<List<u8>, InterruptId>,
   ticks: Heap<Tick>,
   unchecked_timers: List<DefaultTimer>,  // This is empty after the first event.
   pub readonly until: Nanos?,
@@ -37,21 +36,23 @@ pub data PastTheEnd {}
 
 // Nothing arrives after `until`.
 pub fn Feed.new(script: Script, until: Nanos?) -> Feed {
-  var lines = Map<List<u8>, Line>(), ticks = Heap<Tick>(), unchecked_timers = List<DefaultTimer>()
-  for line, interrupt in script.interrupts {
-    lines[interrupt.name.bytes] = line
+  var interrupts = Map<List<u8>, InterruptId>()
+  var ticks = Heap<Tick>()
+  var unchecked_timers = List<DefaultTimer>()
+  for id, interrupt in script.interrupts {
+    interrupts[interrupt.name.bytes] = id
     some(Timer { from, period }) = interrupt.timer else continue
-    ticks.push(Tick { time: from else 0, line, period }, is_earlier)
+    ticks.push(Tick { time: from else 0, interrupt: id, period }, is_earlier)
     if from is none {
       unchecked_timers.push(DefaultTimer { name: interrupt.name, period })
     }
   }
 
-  Feed { lines, ticks, unchecked_timers, until }
+  Feed { interrupts, ticks, unchecked_timers, until }
 }
 
 // Reads a line such as "1.5ms wheel", and delivers its event after the ticks that are due by then.
-pub fn Feed.read_line<E>(edit self, text: [u8], deliver: fn(Nanos, Line) fails E) {
+pub fn Feed.read_line<E>(edit self, text: [u8], deliver: fn(Nanos, InterruptId) fails E) {
   @line_number += 1
   parser.check_line_ending(text, @line_number)
   var words = text.cut('#').0.words()
@@ -59,7 +60,8 @@ pub fn Feed.read_line<E>(edit self, text: [u8], deliver: fn(Nanos, Line) fails E
   (some(name), none) = (words.next(), words.next()) else fail @invalid("expected TIME INTERRUPT")
   time = nanos.parse(time_word)
     else fail @invalid("{time_word.utf8_lossy()} isn't a time such as 40us or 1.5ms")
-  line = @lines.get(name) else fail @invalid("the script has no interrupt {name.utf8_lossy()}")
+  interrupt =
+    @interrupts.get(name) else fail @invalid("the script has no interrupt {name.utf8_lossy()}")
   if time < @latest {
     fail @invalid("{nanos.text(time)} is before the previous event, at {nanos.text(@latest)}")
   }
@@ -68,7 +70,7 @@ pub fn Feed.read_line<E>(edit self, text: [u8], deliver: fn(Nanos, Line) fails E
   if not @unchecked_timers.is_empty() { @check_first_event(time) }
   @latest = time
   @fire_timers(time, deliver)
-  deliver(time, line)
+  deliver(time, interrupt)
 }
 
 fn Feed.check_first_event(edit self, time: Nanos) {
@@ -84,11 +86,11 @@ fn Feed.check_first_event(edit self, time: Nanos) {
 }
 
 // Delivers the ticks that are due by `until`, or without that, by the last event or 0.
-pub fn Feed.finish<E>(edit self, deliver: fn(Nanos, Line) fails E) {
+pub fn Feed.finish<E>(edit self, deliver: fn(Nanos, InterruptId) fails E) {
   @fire_timers(@until else @latest, deliver)
 }
 
-fn Feed.fire_timers<E>(edit self, through: Nanos, deliver: fn(Nanos, Line) fails E) {
+fn Feed.fire_timers<E>(edit self, through: Nanos, deliver: fn(Nanos, InterruptId) fails E) {
   while @next_tick_time() is some(time) and time <= through { @fire_next_tick(deliver) }
 }
 
@@ -100,9 +102,9 @@ pub fn Feed.next_tick_time(self) -> Nanos? {
   @ticks.peek()?.time
 }
 
-pub fn Feed.fire_next_tick<E>(edit self, deliver: fn(Nanos, Line) fails E) {
+pub fn Feed.fire_next_tick<E>(edit self, deliver: fn(Nanos, InterruptId) fails E) {
   tick = @ticks.peek() else panic("no timer is left")
-  deliver(tick.time, tick.line)
+  deliver(tick.time, tick.interrupt)
   match tick.time.checked_add(tick.period) {
     some(time) => @ticks.replace_first(Tick { ..tick, time }, is_earlier)
     none => @ticks.pop(is_earlier)  // No input lasts long enough for it to fire again.

@@ -7,13 +7,15 @@ const plain = "interrupt wheel urgent 1us\n"
 const timed =
   plain + "interrupt a urgent 0ns every 10ns\ninterrupt b urgent 0ns every 15ns from 5ns"
 
-fn arrivals(script: Str, events: Str, until: Nanos? = none) -> List<(Nanos, Line)> {
-  var feed = Feed(parser.parse(script), until), all = List<(Nanos, Line)>()
+fn arrivals(script: Str, events: Str, until: Nanos? = none) -> List<(Nanos, InterruptId)> {
+  var feed = Feed(parser.parse(script), until), all = List<(Nanos, InterruptId)>()
   for text in events.lines() {
-    feed.read_line(text, (time, line) => all.push((time, line))) catch PastTheEnd(_) { break }
+    feed.read_line(text, (time, interrupt) => all.push((time, interrupt))) catch PastTheEnd(_) {
+      break
+    }
   }
 
-  feed.finish((time, line) => all.push((time, line)))
+  feed.finish((time, interrupt) => all.push((time, interrupt)))
   all
 }
 
@@ -40,7 +42,7 @@ test "a timer stops before the largest time" {
 test "ticks and events arrive as they do in the plain model" (seed: u32) {
   yard = small_yard(seed, :plain)
   expect arrivals(yard.script(), yard.events_file(), yard.until.map(time => Nanos(time)))
-    == model.arrivals(yard).map(((time, line)) => (Nanos(time), Line(line)))
+    == model.arrivals(yard).map(((time, interrupt)) => (Nanos(time), InterruptId(interrupt)))
 }
 
 fn expect_refused(line: Str, message: Str) {

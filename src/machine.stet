@@ -1,16 +1,15 @@
 // The processor, and the two kernels that share it. Like a real kernel, it keeps no history, except
 // in proofs. It says what happens as notices, and whoever listens can time them.
-import ./backlog { Line }
 import ./kernel { Kernel, PerKernel }
 import ./nanos { Nanos }
-import ./pipeline { Mask, Pipeline }
+import ./pipeline { Pipeline }
 import ./scheduler { Scheduler }
-import ./script { Action, Fate, QueueId, Script, TaskId }
+import ./script { Action, Fate, InterruptId, Mask, QueueId, Script, TaskId }
 
 pub type Notice =
-  | arrived(Line)
-  | started(Kernel, Line)  // a handler
-  | handled(Kernel, Line)
+  | arrived(InterruptId)
+  | started(Kernel, InterruptId)  // a handler
+  | handled(Kernel, InterruptId)
   | masked(TaskId, Mask)
   | unmasked(TaskId)
   | crossed(task: TaskId, to: Kernel, step: Size)
@@ -48,17 +47,19 @@ pub type Machine {
     if @pipeline.stages.of(kernel).running is none { @handler_spent.of(kernel) == 0 }
   }
   // At every moment, each event that has reached a kernel is waiting, being handled or done.
-  claim every kernel: Kernel, line: Line {
-    @reached(kernel, line) == @owed(kernel, line) + @history.count_of(:started(kernel, line))
+  claim every kernel: Kernel, interrupt: InterruptId {
+    @reached(kernel, interrupt)
+      == @owed(kernel, interrupt) + @history.count_of(:started(kernel, interrupt))
   }
-  claim every kernel: Kernel, line: Line {
-    @history.count_of(:started(kernel, line))
-      == Int(@running(kernel) == line) + @history.count_of(:handled(kernel, line))
+  claim every kernel: Kernel, interrupt: InterruptId {
+    @history.count_of(:started(kernel, interrupt))
+      == Int(@running(kernel) == interrupt) + @history.count_of(:handled(kernel, interrupt))
   }
   // Each event that's done has given each of its tasks a job, which is owed or finished.
   claim every id, task in @script.tasks {
-    if task.source is :interrupt(line) {
-      @history.count_of(:handled(task.home, line)) == @jobs(id) + @history.count_of(:finished(id))
+    if task.source is :interrupt(interrupt) {
+      @history.count_of(:handled(task.home, interrupt))
+        == @jobs(id) + @history.count_of(:finished(id))
     }
   }
   // No queue ever has more waiting than it holds.
@@ -91,14 +92,19 @@ pub fn Machine.new(take script: Script) -> Machine {
 }
 
 // Runs the machine until an event's time, and then gives it the event.
-pub fn Machine.deliver<E>(edit self, time: Nanos, line: Line, tell: fn(Machine, Notice) fails E) {
+pub fn Machine.deliver<E>(
+  edit self,
+  time: Nanos,
+  interrupt: InterruptId,
+  tell: fn(Machine, Notice) fails E,
+) {
   require time >= @now
   claim identical(@script, old @script)
 
   // The event arrives once, at its time, and no other does.
   claim if succeeds {
-    @now == time and @history.last() == :arrived(line) and every other: Line {
-      @arrivals(other) == (old self).arrivals(other) + Int(other == line)
+    @now == time and @history.last() == :arrived(interrupt) and every other: InterruptId {
+      @arrivals(other) == (old self).arrivals(other) + Int(other == interrupt)
     }
   }
 
@@ -107,17 +113,17 @@ pub fn Machine.deliver<E>(edit self, time: Nanos, line: Line, tell: fn(Machine, 
 
   // The clock skips ahead only while there's nothing to do.
   prove @now == time or @activity() is :idle
-  @receive(time, line)
-  tell(self, :arrived(line))
+  @receive(time, interrupt)
+  tell(self, :arrived(interrupt))
 }
 
-fn Machine.receive(edit self, time: Nanos, line: Line) {
-  claim @history == old @history + [:arrived(line)]
+fn Machine.receive(edit self, time: Nanos, interrupt: InterruptId) {
+  claim @history == old @history + [:arrived(interrupt)]
   claim @now == time and identical(@script, old @script)
 
   @now = time
-  @pipeline.raise(line)
-  @history = proof_only(@history + [:arrived(line)])
+  @pipeline.raise(interrupt)
+  @history = proof_only(@history + [:arrived(interrupt)])
 }
 
 // Runs the machine up to a time, with the steps there that take no time, and returns whether it
@@ -138,14 +144,14 @@ pub fn Machine.work_until<E>(edit self, time: Nanos, tell: fn(Machine, Notice) f
 pub fn Machine.drain<E>(edit self, tell: fn(Machine, Notice) fails E) {
   claim if succeeds {
     @pipeline.mask is none
-      and (every kernel: Kernel, line: Line { @owed(kernel, line) == 0 })
+      and (every kernel: Kernel, interrupt: InterruptId { @owed(kernel, interrupt) == 0 })
       and every member in @scheduler.members { member.jobs == 0 }
   }
 
   // No event or message is lost, repeated or made up, and only the end of time is a reason to give
   // up.
   claim if succeeds { is_complete(@script, @history) }
-  claim every line: Line { @arrivals(line) == (old self).arrivals(line) }
+  claim every interrupt: InterruptId { @arrivals(interrupt) == (old self).arrivals(interrupt) }
   claim if fails OutOfTime { @now == Int.max_value() }
   claim if (old self).is_idle() { @now == old @now }
   claim identical(@script, old @script)
@@ -156,7 +162,7 @@ pub fn Machine.drain<E>(edit self, tell: fn(Machine, Notice) fails E) {
 
 fn Machine.run<E>(edit self, limit: Nanos, tell: fn(Machine, Notice) fails E) {
   claim identical(@script, old @script)
-  claim every line: Line { @arrivals(line) == (old self).arrivals(line) }
+  claim every interrupt: InterruptId { @arrivals(interrupt) == (old self).arrivals(interrupt) }
   claim if succeeds { @now == limit or @activity() is :idle }
   claim if (old self).is_idle() { @now == old @now }
 
@@ -169,7 +175,7 @@ fn Machine.run<E>(edit self, limit: Nanos, tell: fn(Machine, Notice) fails E) {
   }
 }
 
-type Activity = handler(Kernel, Line) | task(TaskId) | idle
+type Activity = handler(Kernel, InterruptId) | task(TaskId) | idle
 
 // Decides who has the processor. As calls, this and `step_task` would slow every run by a tenth.
 inline fn Machine.activity(self) -> Activity {
@@ -184,8 +190,8 @@ inline fn Machine.activity(self) -> Activity {
 
   // Unless a mask holds them back, the ordinary kernel's events go before its tasks, and are never
   // left behind.
-  claim every line: Line {
-    if @owed(:ordinary, line) > 0 and not @pipeline.holds_back(line) {
+  claim every interrupt: InterruptId {
+    if @owed(:ordinary, interrupt) > 0 and not @pipeline.holds_back(interrupt) {
       match result {
         :handler(_, _) => true
         :task(task) => task < @scheduler.members.size and @scheduler.members[task].kernel == :urgent
@@ -194,10 +200,10 @@ inline fn Machine.activity(self) -> Activity {
     }
   }
 
-  // Within a kernel, handlers go before tasks, and the lowest line or the first task goes first.
+  // Within a kernel, handlers go before tasks, and the lowest interrupt or task goes first.
   // Only the mask changes that.
-  claim if result is :handler(kernel, line) and @running(kernel) is none {
-    every lower in 0..line {
+  claim if result is :handler(kernel, interrupt) and @running(kernel) is none {
+    every lower in 0..interrupt {
       @owed(kernel, lower) == 0 or (kernel == :ordinary and @pipeline.holds_back(lower))
     }
   }
@@ -208,9 +214,9 @@ inline fn Machine.activity(self) -> Activity {
     }
   }
 
-  if @pipeline.due(:urgent) is some(line) { return :handler(:urgent, line) }
+  if @pipeline.due(:urgent) is some(interrupt) { return :handler(:urgent, interrupt) }
   if @scheduler.next(:urgent) is some(task) { return :task(task) }
-  if @pipeline.due(:ordinary) is some(line) { return :handler(:ordinary, line) }
+  if @pipeline.due(:ordinary) is some(interrupt) { return :handler(:ordinary, interrupt) }
 
   // The ordinary kernel doesn't switch tasks under a mask of either kind.
   if (@masked_by else @scheduler.next(:ordinary)) is some(task) { :task(task) } else { :idle }
@@ -229,7 +235,7 @@ fn Machine.step(edit self, limit: Nanos) -> Outcome {
 
   // Only what was chosen gets the processor, and any notice is about that.
   claim match (old self).activity() {
-    :handler(kernel, line) => @only_handler_ran(old self, kernel, line, result)
+    :handler(kernel, interrupt) => @only_handler_ran(old self, kernel, interrupt, result)
     :task(task) => @only_task_ran(old self, task, result)
     :idle => result is :paused and identical(self, old self)
   }
@@ -237,7 +243,7 @@ fn Machine.step(edit self, limit: Nanos) -> Outcome {
   // All of the time that passes goes to what was chosen, which is done when it has had just what
   // the script says. A task takes its steps in order, and its job ends only at `end`.
   claim match (old self).activity() {
-    :handler(kernel, line) => @handler_got_the_time(old self, kernel, line, result)
+    :handler(kernel, interrupt) => @handler_got_the_time(old self, kernel, interrupt, result)
     :task(task) => @task_followed_its_script(old self, task, result)
     :idle => true
   }
@@ -263,25 +269,25 @@ fn Machine.step(edit self, limit: Nanos) -> Outcome {
 
   // Whatever the ordinary kernel is doing, a waiting urgent handler starts at once, unless another
   // is running. One that's running gets all of the processor's time until it's done.
-  claim every line: Line {
-    if (old self).owed(:urgent, line) > 0
+  claim every interrupt: InterruptId {
+    if (old self).owed(:urgent, interrupt) > 0
         and (old self).running(:urgent) is none
         and old @now < limit {
-      result is :noticed(:started(:urgent, first)) and first <= line and @now == old @now
+      result is :noticed(:started(:urgent, first)) and first <= interrupt and @now == old @now
     }
   }
 
-  claim if (old self).running(:urgent) is some(line) and old @now < limit {
-    line < @script.interrupts.size
-      and if (old self).urgent_end(line) <= limit {
-        result == :noticed(:handled(:urgent, line))
-          and @now == (old self).urgent_end(line)
+  claim if (old self).running(:urgent) is some(interrupt) and old @now < limit {
+    interrupt < @script.interrupts.size
+      and if (old self).urgent_end(interrupt) <= limit {
+        result == :noticed(:handled(:urgent, interrupt))
+          and @now == (old self).urgent_end(interrupt)
           and @running(:urgent) is none
           and @handler_spent.urgent == 0
       } else {
         result is :paused
-          and @running(:urgent) == line
-          and @urgent_end(line) == (old self).urgent_end(line)
+          and @running(:urgent) == interrupt
+          and @urgent_end(interrupt) == (old self).urgent_end(interrupt)
       }
   }
 
@@ -291,11 +297,11 @@ fn Machine.step(edit self, limit: Nanos) -> Outcome {
       and not (old self).has_urgent_work()
       and (old self).running(:ordinary) is none
       and old @now < limit {
-    every line: Line {
-      if line != named and (old self).owed(:ordinary, line) > 0 {
+    every interrupt: InterruptId {
+      if interrupt != named and (old self).owed(:ordinary, interrupt) > 0 {
         result is :noticed(:started(:ordinary, first))
           and first != named
-          and first <= line
+          and first <= interrupt
           and @now == old @now
       }
     }
@@ -303,13 +309,16 @@ fn Machine.step(edit self, limit: Nanos) -> Outcome {
 
   // Only an event that has an urgent handler can keep urgent jobs waiting as the next event
   // arrives.
-  claim if result is :paused and (old self).activity() is :handler(:urgent, line) {
-    @script.interrupts.get(line)?.handler_time.urgent is not none
+  claim if result is :paused and (old self).activity() is :handler(:urgent, interrupt) {
+    @script.interrupts.get(interrupt)?.handler_time.urgent is not none
   }
 
   // No ordinary handler starts under a mask that covers it, and only a task's mask and unmask steps
   // change the mask.
-  claim if result is :noticed(:started(:ordinary, line)) { not (old @pipeline).holds_back(line) }
+  claim if result is :noticed(:started(:ordinary, interrupt)) {
+    not (old @pipeline).holds_back(interrupt)
+  }
+
   claim @pipeline.mask == match result {
     :noticed(:masked(_, mask)) => some(mask)
     :noticed(:unmasked(_)) => none
@@ -324,10 +333,10 @@ fn Machine.step(edit self, limit: Nanos) -> Outcome {
 
   // Each handler that starts ends once, before the next in its kernel starts.
   claim every kernel: Kernel {
-    if result is :noticed(:started(starter, line)) and starter == kernel {
-      (old self).running(kernel) is none and @running(kernel) == line
-    } else if result is :noticed(:handled(ender, line)) and ender == kernel {
-      (old self).running(kernel) == line and @running(kernel) is none
+    if result is :noticed(:started(starter, interrupt)) and starter == kernel {
+      (old self).running(kernel) is none and @running(kernel) == interrupt
+    } else if result is :noticed(:handled(ender, interrupt)) and ender == kernel {
+      (old self).running(kernel) == interrupt and @running(kernel) is none
     } else {
       @running(kernel) == (old self).running(kernel)
     }
@@ -335,16 +344,19 @@ fn Machine.step(edit self, limit: Nanos) -> Outcome {
 
   // Counts are exact. One falls only as its handler starts, and the ordinary kernel's rises only as
   // the urgent kernel finishes with an event.
-  claim every line: Line {
-    @owed(:urgent, line)
-      == (old self).owed(:urgent, line) - Int(result == :noticed(:started(:urgent, line)))
+  claim every interrupt: InterruptId {
+    @owed(:urgent, interrupt)
+      == (old self).owed(:urgent, interrupt) - Int(result == :noticed(:started(:urgent, interrupt)))
   }
 
-  claim every line: Line {
-    @owed(:ordinary, line)
-      == (old self).owed(:ordinary, line)
-        - Int(result == :noticed(:started(:ordinary, line)))
-        + Int(result == :noticed(:handled(:urgent, line)) and @script.has_ordinary_handler(line))
+  claim every interrupt: InterruptId {
+    @owed(:ordinary, interrupt)
+      == (old self).owed(:ordinary, interrupt)
+        - Int(result == :noticed(:started(:ordinary, interrupt)))
+        + Int(
+          result == :noticed(:handled(:urgent, interrupt))
+            and @script.has_ordinary_handler(interrupt)
+        )
   }
 
   // A handler that ends gives each task that's declared on it exactly one job, and so does a
@@ -352,7 +364,7 @@ fn Machine.step(edit self, limit: Nanos) -> Outcome {
   claim every id, task in @script.tasks {
     @jobs(id)
       == (old self).jobs(id)
-        + Int(result is :noticed(:handled(kernel, line)) and task.is_on(kernel, line))
+        + Int(result is :noticed(:handled(kernel, interrupt)) and task.is_on(kernel, interrupt))
         + Int(result is :noticed(:sent(_, _, queue, :queued)) and task.source == :queue(queue))
         - Int(result == :noticed(:finished(id)))
   }
@@ -399,31 +411,39 @@ fn Machine.step(edit self, limit: Nanos) -> Outcome {
   }
 
   match @activity() {
-    :handler(kernel, line) => @step_handler(kernel, line, limit)
+    :handler(kernel, interrupt) => @step_handler(kernel, interrupt, limit)
     :task(task) => @step_task(task, limit)
     :idle => :paused
   }
 }
 
-fn Machine.step_handler(edit self, kernel: Kernel, line: Line, limit: Nanos) -> Outcome {
-  proved require @running(kernel) is none or @running(kernel) == line
+fn Machine.step_handler(
+  edit self,
+  kernel: Kernel,
+  interrupt: InterruptId,
+  limit: Nanos,
+) -> Outcome {
+  proved require @running(kernel) is none or @running(kernel) == interrupt
 
-  // An event that arrives at this very moment may be on a lower line, so no handler starts yet. But
+  // An event that arrives at this very moment may have to go first, so no handler starts yet. But
   // the urgent kernel also sees the events that it has no handler for, and passes them straight on.
-  interrupt = @script.interrupts[line]
-  if @now == limit and interrupt.handler_time.of(kernel) is not none { return :paused }
+  declared = @script.interrupts[interrupt]
+  if @now == limit and declared.handler_time.of(kernel) is not none { return :paused }
   if @pipeline.stages.of(kernel).running is none {
-    @pipeline.start(kernel, line)
-    return note(edit @history, :started(kernel, line))
+    @pipeline.start(kernel, interrupt)
+    return note(edit @history, :started(kernel, interrupt))
   }
 
-  time = interrupt.handler_time.of(kernel) else 0
+  time = declared.handler_time.of(kernel) else 0
   if not work(time, edit @handler_spent.of(kernel), edit @now, limit) { return :paused }
 
   @pipeline.finish(kernel)
-  @scheduler.add_jobs(interrupt.wakes.of(kernel))
-  if kernel == :urgent and interrupt.handler_time.ordinary is not none { @pipeline.pass_on(line) }
-  note(edit @history, :handled(kernel, line))
+  @scheduler.add_jobs(declared.wakes.of(kernel))
+  if kernel == :urgent and declared.handler_time.ordinary is not none {
+    @pipeline.pass_on(interrupt)
+  }
+
+  note(edit @history, :handled(kernel, interrupt))
 }
 
 inline fn Machine.step_task(edit self, task: TaskId, limit: Nanos) -> Outcome {
@@ -527,11 +547,11 @@ fn work(time: Nanos, edit spent: Nanos, edit now: Nanos, limit: Nanos) -> Bool {
 // ordinary one if that has a handler for it. Each message was read, dropped or overwritten. Each
 // task finished one job for each of its events, or each message that it read.
 pub spec fn is_complete(script: Script, history: [Notice]) -> Bool {
-  are_events_done = every kernel: Kernel, line: Line {
-    is_meant = kernel == :urgent or script.has_ordinary_handler(line)
-    events = if is_meant { history.count_of(:arrived(line)) } else { 0 }
-    history.count_of(:started(kernel, line)) == events
-      and history.count_of(:handled(kernel, line)) == events
+  are_events_done = every kernel: Kernel, interrupt: InterruptId {
+    is_meant = kernel == :urgent or script.has_ordinary_handler(interrupt)
+    events = if is_meant { history.count_of(:arrived(interrupt)) } else { 0 }
+    history.count_of(:started(kernel, interrupt)) == events
+      and history.count_of(:handled(kernel, interrupt)) == events
   }
 
   are_messages_done = every id, queue in script.queues {
@@ -543,8 +563,8 @@ pub spec fn is_complete(script: Script, history: [Notice]) -> Bool {
   }
 
   are_events_done and are_messages_done and every id, task in script.tasks {
-    if task.source is :interrupt(line) {
-      history.count_of(:finished(id)) == history.count_of(:handled(task.home, line))
+    if task.source is :interrupt(interrupt) {
+      history.count_of(:finished(id)) == history.count_of(:handled(task.home, interrupt))
     }
   }
 }
@@ -568,26 +588,36 @@ spec fn Machine.is_being_read(self, queue: QueueId) -> Bool {
   @mailboxes.get(queue)?.is_being_read == true
 }
 
-spec fn Machine.arrivals(self, line: Line) -> Int { @history.count_of(:arrived(line)) }
-
-// How many events on a line have ever reached a kernel.
-spec fn Machine.reached(self, kernel: Kernel, line: Line) -> Int {
-  if kernel == :urgent { return @arrivals(line) }
-  if @script.has_ordinary_handler(line) { @history.count_of(:handled(:urgent, line)) } else { 0 }
+spec fn Machine.arrivals(self, interrupt: InterruptId) -> Int {
+  @history.count_of(:arrived(interrupt))
 }
 
-spec fn Machine.owed(self, kernel: Kernel, line: Line) -> Int { @pipeline.owed(kernel, line) }
+// How many of an interrupt's events have ever reached a kernel.
+spec fn Machine.reached(self, kernel: Kernel, interrupt: InterruptId) -> Int {
+  if kernel == :urgent { return @arrivals(interrupt) }
+  if @script.has_ordinary_handler(interrupt) {
+    @history.count_of(:handled(:urgent, interrupt))
+  } else {
+    0
+  }
+}
 
-spec fn Machine.running(self, kernel: Kernel) -> Line? { @pipeline.stages.of(kernel).running }
+spec fn Machine.owed(self, kernel: Kernel, interrupt: InterruptId) -> Int {
+  @pipeline.owed(kernel, interrupt)
+}
+
+spec fn Machine.running(self, kernel: Kernel) -> InterruptId? {
+  @pipeline.stages.of(kernel).running
+}
 
 spec fn Machine.has_events(self, kernel: Kernel) -> Bool {
-  @running(kernel) is not none or any line: Line { @owed(kernel, line) > 0 }
+  @running(kernel) is not none or any interrupt: InterruptId { @owed(kernel, interrupt) > 0 }
 }
 
 // An ordinary handler is running, or an event that no mask holds back is waiting for one.
 spec fn Machine.has_unmasked_events(self) -> Bool {
-  @running(:ordinary) is not none or any line: Line {
-    @owed(:ordinary, line) > 0 and not @pipeline.holds_back(line)
+  @running(:ordinary) is not none or any interrupt: InterruptId {
+    @owed(:ordinary, interrupt) > 0 and not @pipeline.holds_back(interrupt)
   }
 }
 
@@ -623,13 +653,13 @@ spec fn Machine.only_handler_ran(
   self,
   before: Machine,
   kernel: Kernel,
-  line: Line,
+  interrupt: InterruptId,
   outcome: Outcome,
 ) -> Bool {
   other: Kernel = if kernel == :urgent { :ordinary } else { :urgent }
   is_its_outcome = outcome == :paused
-    or outcome == :noticed(:started(kernel, line))
-    or outcome == :noticed(:handled(kernel, line))
+    or outcome == :noticed(:started(kernel, interrupt))
+    or outcome == :noticed(:handled(kernel, interrupt))
   is_its_outcome
     and @handler_spent.of(other) == before.handler_spent.of(other)
     and every task: TaskId { @stood_still(before, task) }
@@ -651,8 +681,8 @@ spec fn Machine.only_task_ran(self, before: Machine, task: TaskId, outcome: Outc
 }
 
 // When the running urgent handler will end, if nothing takes the processor from it.
-spec fn Machine.urgent_end(self, line: Line) -> Int {
-  @now + (@script.interrupts.get(line)?.handler_time.urgent else 0) - @handler_spent.urgent
+spec fn Machine.urgent_end(self, interrupt: InterruptId) -> Int {
+  @now + (@script.interrupts.get(interrupt)?.handler_time.urgent else 0) - @handler_spent.urgent
 }
 
 spec fn Machine.is_at(self, task: TaskId, step: Size) -> Bool {
@@ -679,12 +709,12 @@ spec fn Machine.handler_got_the_time(
   self,
   before: Machine,
   kernel: Kernel,
-  line: Line,
+  interrupt: InterruptId,
   outcome: Outcome,
 ) -> Bool {
   spent = before.handler_spent.of(kernel) + (@now - before.now)
   if outcome is :noticed(:handled(_, _)) {
-    spent == (@script.interrupts.get(line)?.handler_time.of(kernel) else 0)
+    spent == (@script.interrupts.get(interrupt)?.handler_time.of(kernel) else 0)
   } else {
     spent == @handler_spent.of(kernel)
   }

@@ -3,10 +3,10 @@ import ./parser
 import ./yards { Pair, Yard, each_small_yard, small_yard }
 
 // Runs a script on events, and returns every notice with its time.
-fn timeline(script: Str, events: [(Nanos, Line)]) -> List<(Nanos, Notice)> {
+fn timeline(script: Str, events: [(Nanos, InterruptId)]) -> List<(Nanos, Notice)> {
   var machine = Machine(parser.parse(script)), notices = List<(Nanos, Notice)>()
-  for (time, line) in events {
-    machine.deliver(time, line, (state, notice) => notices.push((state.now, notice)))
+  for (time, interrupt) in events {
+    machine.deliver(time, interrupt, (state, notice) => notices.push((state.now, notice)))
   }
 
   machine.drain((state, notice) => notices.push((state.now, notice)))
@@ -44,7 +44,7 @@ test "an urgent handler and its task run at once, in the middle of a masked sect
   expect times_of(:unmasked(1), notices) == [108]
 }
 
-test "deferred events are replayed by line, before the task goes on" {
+test "deferred events are replayed in the order declared, before the task goes on" {
   notices = timeline(office, [(0, key), (10, disk), (20, key), (30, disk), (30, disk)])
   expect times_of(:started(:ordinary, disk), notices) == [101, 104, 107]
   expect times_of(:started(:ordinary, key), notices) == [0, 110]
@@ -115,7 +115,7 @@ test "an ordinary event doesn't hold a job back until after the next urgent one"
   expect times_of(:finished(0), timeline(script, [(0, wheel), (1, disk), (2, wheel)])) == [2, 4]
 }
 
-test "events that arrive together are served by line, whichever is listed first" {
+test "events that arrive together are served in the order declared, whichever is listed first" {
   script = "interrupt a urgent 2ns\ninterrupt b urgent 2ns"
   notices = timeline(script, [(5, 1), (5, 0)])
   expect times_of(:started(:urgent, 0), notices) == [5]
@@ -171,17 +171,20 @@ test "no handler starts at the largest time, even one that takes no time" {
 }
 
 fn Yard.timeline(self) -> List<(Nanos, Notice)> {
-  timeline(@script(), model.arrivals(self).map(((time, line)) => (Nanos(time), Line(line))))
+  timeline(
+    @script(),
+    model.arrivals(self).map(((time, interrupt)) => (Nanos(time), InterruptId(interrupt))),
+  )
 }
 
 // Words a notice as the model does.
 fn describe(script: Script, notice: Notice) -> Text {
   match notice {
-    :arrived(line) => "i{line} arrived"
-    :started(kernel, line) => "i{line} started {kernel.name}"
-    :handled(kernel, line) => "i{line} handled {kernel.name}"
+    :arrived(interrupt) => "i{interrupt} arrived"
+    :started(kernel, interrupt) => "i{interrupt} started {kernel.name}"
+    :handled(kernel, interrupt) => "i{interrupt} handled {kernel.name}"
     :masked(task, :all) => "{script.tasks[task].name} masked"
-    :masked(task, :only(line)) => "{script.tasks[task].name} masked i{line}"
+    :masked(task, :only(interrupt)) => "{script.tasks[task].name} masked i{interrupt}"
     :unmasked(task) => "{script.tasks[task].name} unmasked"
     :crossed(task, to, step) =>
       "{script.tasks[task].name} crossed to {to.name} for {script.tasks[task].steps[step].call}"
@@ -213,7 +216,8 @@ test "urgent handlers run at the same times as on a computer with no tasks" (see
 
   // Nor do the events that are only passed on make any difference to the rest.
   with_handlers = yard.urgent_handlers().filter(((_, notice)) => {
-    notice is :started(_, line) | :handled(_, line) and yard.handlers[line].urgent is not none
+    notice is :started(_, interrupt) | :handled(_, interrupt)
+      and yard.handlers[interrupt].urgent is not none
   })
 
   expect with_handlers == bare.without_ordinary_events().urgent_handlers()
@@ -247,7 +251,8 @@ fn Yard.without_ordinary_events(self) -> Yard {
     ..self,
     handlers: @handlers.map(times => Pair<Int?> { urgent: times.urgent else 0, ordinary: none }),
     timers: @timers.map(_ => none),
-    events: model.arrivals(self).filter(((_, line)) => @handlers[line].urgent is not none),
+    events: model.arrivals(self)
+      .filter(((_, interrupt)) => @handlers[interrupt].urgent is not none),
   }
 }
 

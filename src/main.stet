@@ -4,13 +4,12 @@
 import cli
 import io
 import system
-import ./backlog { Line }
 import ./feed { Feed, PastTheEnd }
 import ./machine { Machine, Notice, OutOfTime }
 import ./nanos { Nanos }
 import ./parser { InvalidLine }
 import ./report
-import ./script { Script }
+import ./script { InterruptId, Script }
 import ./tally { Tally }
 
 // Simulates a real-time kernel that runs ahead of an ordinary one on the same processor.
@@ -48,7 +47,7 @@ fn read_script(file: cli.File) -> Script {
   }
 }
 
-fn read_events(file: cli.FileOrDash, edit events: Feed, deliver: fn(Nanos, Line)) {
+fn read_events(file: cli.FileOrDash, edit events: Feed, deliver: fn(Nanos, InterruptId)) {
   io.reader_or_stdin(file.path()).each_line(text => events.read_line(text, deliver)) catch e {
     match e {
       PastTheEnd(_) => {}
@@ -92,12 +91,12 @@ fn Run.new(take script: Script, is_tracing: Bool) -> Run {
   Run { computer: Machine(script), observer }
 }
 
-fn Run.deliver(edit self, time: Nanos, line: Line) {
+fn Run.deliver(edit self, time: Nanos, interrupt: InterruptId) {
   // Each notice is heard before the machine goes on, and so with the right time.
   claim before Observer.hear(_, state, notice) { state.history.last() == notice }
 
   edit observer = @observer
-  @computer.deliver(time, line, (state, notice) => {
+  @computer.deliver(time, interrupt, (state, notice) => {
     // The prover can find this by itself, but only by a long search.
     invariant observer.totals.has_exact_counts()
 
@@ -141,7 +140,7 @@ fn Run.tick_until_idle(edit self, edit events: Feed, tick_limit: Size) {
       fail BadInput { message: "{busy}, so give --until" }
     }
 
-    events.fire_next_tick((time, line) => @deliver(time, line))
+    events.fire_next_tick((time, interrupt) => @deliver(time, interrupt))
     ticks += 1
   }
 }
@@ -155,7 +154,7 @@ fn Run.finish(edit self, edit events: Feed, tick_limit: Size) {
   // Unless the user has stopped the timers, no work is spared a tick that's due before it ends.
   claim if succeeds and old events.until is none { not events.owes_tick_before(@computer.now) }
 
-  events.finish((time, line) => @deliver(time, line))
+  events.finish((time, interrupt) => @deliver(time, interrupt))
   if events.until is none { @tick_until_idle(edit events, tick_limit) }
   @drain()
 }
@@ -170,7 +169,7 @@ fn simulate_files(options: Options, tick_limit: Size) -> Bool {
   var run = Run(read_script(options.script), options.trace)
   var events = Feed(run.computer.script, options.until?.nanos)
   if options.events is some(file) {
-    read_events(file, edit events, (time, line) => run.deliver(time, line))
+    read_events(file, edit events, (time, interrupt) => run.deliver(time, interrupt))
   }
 
   run.finish(edit events, tick_limit)

@@ -3,7 +3,7 @@
 // arrived.
 import ./yards { Op, Pair, Yard, YardKernel, YardTimer, time_text }
 
-data Event { line: Int, arrival: Int }
+data Event { interrupt: Int, arrival: Int }
 data Handler { event: Event, left: Int }
 data Message { event: Event, sent: Int }
 
@@ -45,8 +45,8 @@ pub data Model {
   waiting_events: Pair<List<Event>> = Pair { urgent: [], ordinary: [] },
   running: Pair<Handler?> = Pair { urgent: none, ordinary: none },
   masker: Int? = none,
-  masked_lines: List<Int> = [],
-  held_back: List<Int> = [],  // the line of each event that this mask has deferred
+  masked_interrupts: List<Int> = [],
+  held_back: List<Int> = [],  // the interrupt of each event that this mask has deferred
   log: List<Text> = [],
   trace: List<TraceLine> = [],
   late_ticks: Int = 0,  // after the last event
@@ -58,7 +58,7 @@ pub const tick_limit = 100
 
 type Turn = start(kernel: YardKernel) | handler(kernel: YardKernel) | task(Int) | nobody
 
-// Returns the time and line of each tick and event that reaches the computer, however busy it is.
+// Returns each tick and event that reaches the computer, however busy it is.
 pub fn arrivals(yard: Yard) -> List<(Int, Int)> {
   var all = List<(Int, Int)>()
   for now in 0..=yard.end_of_input() {
@@ -71,10 +71,10 @@ pub fn arrivals(yard: Yard) -> List<(Int, Int)> {
 
 fn ticks_at(yard: Yard, now: Int) -> List<(Int, Int)> {
   var ticks = List<(Int, Int)>()
-  for line, timer in yard.timers {
+  for interrupt, timer in yard.timers {
     some(YardTimer { from, period }) = timer else continue
     since = now - (from else 0)
-    if since >= 0 and since % period == 0 { ticks.push((now, line)) }
+    if since >= 0 and since % period == 0 { ticks.push((now, interrupt)) }
   }
 
   ticks
@@ -97,16 +97,16 @@ pub fn run(yard: Yard) -> Model {
   loop {
     // What takes no time goes before this moment's events, but handlers start after them.
     while not model.is_handler_next() and model.try_instant_turn() {}
-    for (time, line) in events {
-      if time == model.now { model.arrive(line) }
+    for (time, interrupt) in events {
+      if time == model.now { model.arrive(interrupt) }
     }
 
     // After the last event, timers go on for as long as there's anything to do.
     if yard.until is none and model.now > yard.end_of_input() and model.turn() is not :nobody {
-      for (_, line) in ticks_at(yard, model.now) {
+      for (_, interrupt) in ticks_at(yard, model.now) {
         model.late_ticks += 1
         if model.late_ticks > tick_limit { return Model { ..model, has_given_up: true } }
-        model.arrive(line)
+        model.arrive(interrupt)
       }
     }
 
@@ -117,10 +117,10 @@ pub fn run(yard: Yard) -> Model {
   }
 }
 
-fn Model.arrive(edit self, line: Int) {
-  @receive(:urgent, Event { line, arrival: @now })
-  @say("i{line} arrived")
-  @show("i{line} arrived")
+fn Model.arrive(edit self, interrupt: Int) {
+  @receive(:urgent, Event { interrupt, arrival: @now })
+  @say("i{interrupt} arrived")
+  @show("i{interrupt} arrived")
 }
 
 fn Model.say(edit self, what: Str) { @log.push("{@now}: {what}") }
@@ -132,15 +132,15 @@ fn Model.show(edit self, take text: Text, is_incident: Bool = false) {
 fn Model.receive(edit self, kernel: YardKernel, event: Event) {
   @waiting_events.of(kernel).push(event)
   is_held = @is_held(kernel, event)
-  edit record = @handler_records[event.line].of(kernel)
+  edit record = @handler_records[event.interrupt].of(kernel)
   record.received += 1
   if is_held { record.deferred += 1 }
-  waiting = @waiting_events.of(kernel).count(other => other.line == event.line)
+  waiting = @waiting_events.of(kernel).count(other => other.interrupt == event.interrupt)
   record.most_waiting = max(record.most_waiting, waiting)
 }
 
 fn Model.is_held(self, kernel: YardKernel, event: Event) -> Bool {
-  kernel == :ordinary and @masked_lines.has(event.line)
+  kernel == :ordinary and @masked_interrupts.has(event.interrupt)
 }
 
 fn Model.turn(self) -> Turn {
@@ -175,7 +175,7 @@ fn Model.has_work(self, id: Int) -> Bool {
 // Returns the position of the waiting event that a kernel serves next.
 fn Model.next_event_at(self, kernel: YardKernel) -> Int {
   @waiting_events.of(kernel)
-      .find_min_by(event => (@is_held(kernel, event), event.line, event.arrival))
+      .find_min_by(event => (@is_held(kernel, event), event.interrupt, event.arrival))
     else panic("empty")
 }
 
@@ -183,19 +183,23 @@ fn Model.next_event_at(self, kernel: YardKernel) -> Int {
 fn Model.is_handler_next(self) -> Bool {
   :start(kernel) = @turn() else return false
   event = @waiting_events.of(kernel)[@next_event_at(kernel)]
-  @yard.handlers[event.line].of(kernel) is not none
+  @yard.handlers[event.interrupt].of(kernel) is not none
 }
 
 fn Model.try_instant_turn(edit self) -> Bool {
   match @turn() {
     :start(kernel) => {
       event = @waiting_events.of(kernel).remove(@next_event_at(kernel))
-      @running.of(kernel) = Handler { event, left: @yard.handlers[event.line].of(kernel) else 0 }
-      @handler_records[event.line].of(kernel).waits.push(@now - event.arrival)
-      @say("i{event.line} started {kernel.name}")
-      if @yard.handlers[event.line].of(kernel) is not none {
+      @running.of(kernel) = Handler {
+        event,
+        left: @yard.handlers[event.interrupt].of(kernel) else 0,
+      }
+
+      @handler_records[event.interrupt].of(kernel).waits.push(@now - event.arrival)
+      @say("i{event.interrupt} started {kernel.name}")
+      if @yard.handlers[event.interrupt].of(kernel) is not none {
         wait = time_text(@now - event.arrival)
-        @show("i{event.line}'s {kernel.name} handler started, after {wait}")
+        @show("i{event.interrupt}'s {kernel.name} handler started, after {wait}")
       }
 
       @finish_handler_if_done(kernel)
@@ -209,18 +213,20 @@ fn Model.try_instant_turn(edit self) -> Bool {
 fn Model.finish_handler_if_done(edit self, kernel: YardKernel) {
   some(Handler { event, left: 0 }) = @running.of(kernel) else return
   @running.of(kernel) = none
-  @say("i{event.line} handled {kernel.name}")
+  @say("i{event.interrupt} handled {kernel.name}")
   for id, task in @yard.tasks {
-    if task.cause == :event(event.line) and task.home == kernel { @tasks[id].jobs.push(event) }
+    if task.cause == :event(event.interrupt) and task.home == kernel { @tasks[id].jobs.push(event) }
   }
 
-  is_passed_on = kernel == :urgent and @yard.handlers[event.line].ordinary is not none
+  is_passed_on = kernel == :urgent and @yard.handlers[event.interrupt].ordinary is not none
   if is_passed_on { @receive(:ordinary, event) }
   if is_passed_on and @is_held(:ordinary, event) {
-    @held_back.push(event.line)
-    @show("i{event.line} was deferred: {@held_back.count(line => line == event.line)} waiting")
-  } else if @yard.handlers[event.line].of(kernel) is not none {
-    @show("i{event.line}'s {kernel.name} handler ended")
+    @held_back.push(event.interrupt)
+    @show(
+      "i{event.interrupt} was deferred: {@held_back.count(held => held == event.interrupt)} waiting"
+    )
+  } else if @yard.handlers[event.interrupt].of(kernel) is not none {
+    @show("i{event.interrupt}'s {kernel.name} handler ended")
   }
 }
 
@@ -253,11 +259,11 @@ fn Model.try_instant_step(edit self, id: Int) -> Bool {
     :send(queue) => @send(id, queue)
     :mask(named) => {
       @masker = id
-      @masked_lines = List.filled_by(@yard.handlers.size, line => line)
+      @masked_interrupts = List.filled_by(@yard.handlers.size, interrupt => interrupt)
       var text = "t{id} masked"
-      if named is some(line) {
-        @masked_lines = [line]
-        text += " i{line}"
+      if named is some(interrupt) {
+        @masked_interrupts = [interrupt]
+        text += " i{interrupt}"
       }
 
       @say(text)
@@ -265,7 +271,7 @@ fn Model.try_instant_step(edit self, id: Int) -> Bool {
     }
     :unmask => {
       @masker = none
-      @masked_lines.clear()
+      @masked_interrupts.clear()
       @say("t{id} unmasked")
       @show_replay(id)
     }
@@ -316,10 +322,10 @@ fn Model.send(edit self, id: Int, queue: Int) {
 // This lists what was said to be deferred, where the real trace reads the kernel's counters.
 fn Model.show_replay(edit self, id: Int) {
   var text = "t{id} unmasked", separator = ", replaying"
-  for line in 0..@yard.handlers.size {
-    count = @held_back.count(held => held == line)
+  for interrupt in 0..@yard.handlers.size {
+    count = @held_back.count(held => held == interrupt)
     if count == 0 { continue }
-    text += "{separator} {count} i{line}"
+    text += "{separator} {count} i{interrupt}"
     separator = ","
   }
 

@@ -168,7 +168,7 @@ fn Parser.attach(edit self, name: Str, home: Kernel) -> Source {
   source = @sources.get(name)
     else fail Mistake { message: "no interrupt or queue {name} is declared above" }
   match source {
-    :interrupt(line) => if @interrupts[line].handler_time.of(home) is none {
+    :interrupt(interrupt) => if @interrupts[interrupt].handler_time.of(home) is none {
       fail Mistake { message: "{name} has no {home.name} handler to wake this task" }
     }
     :queue(queue) => {
@@ -206,9 +206,9 @@ fn Parser.read_action(self, words: [Str]) -> Action {
     }
     ["mask"] => :mask(:all)
     ["mask", name] => {
-      some(:interrupt(line)) = @sources.get(name)
+      some(:interrupt(interrupt)) = @sources.get(name)
         else fail Mistake { message: "no interrupt {name} is declared above" }
-      :mask(:only(line))
+      :mask(:only(interrupt))
     }
     ["mask", ..] => fail Mistake { message: "mask takes one name at most: {words[1..].join(" ")}" }
     ["unmask"] => :unmask

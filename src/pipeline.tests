@@ -1,47 +1,47 @@
-// Runs every handler that's due in a kernel, and returns their lines. The urgent kernel passes each
-// event on.
-fn Pipeline.serve(edit self, kernel: Kernel) -> List<Line> {
-  var served = List<Line>()
-  while @due(kernel) is some(line) {
-    @start(kernel, line)
+// Runs every handler that's due in a kernel, and returns their interrupts. The urgent kernel passes
+// each event on.
+fn Pipeline.serve(edit self, kernel: Kernel) -> List<InterruptId> {
+  var served = List<InterruptId>()
+  while @due(kernel) is some(interrupt) {
+    @start(kernel, interrupt)
     @finish(kernel)
-    if kernel == :urgent { @pass_on(line) }
-    served.push(line)
+    if kernel == :urgent { @pass_on(interrupt) }
+    served.push(interrupt)
   }
 
   served
 }
 
-type SomeLine = Int where 0 <= it < 130
+type SomeInterrupt = Int where 0 <= it < 130
 
 test "masking hides nothing from the urgent kernel, and unmasking replays it all" (
-  lines: List<SomeLine>,
+  events: List<SomeInterrupt>,
 ) {
   var pipeline = Pipeline(130)
   pipeline.set_mask(Mask.all)
-  for line in lines {
-    pipeline.raise(line)
-    expect pipeline.serve(:urgent) == [line]
+  for interrupt in events {
+    pipeline.raise(interrupt)
+    expect pipeline.serve(:urgent) == [interrupt]
     expect pipeline.serve(:ordinary).is_empty()
   }
 
   pipeline.set_mask(none)
-  expect pipeline.serve(:ordinary) == lines.sorted()
+  expect pipeline.serve(:ordinary) == events.sorted()
 }
 
-test "a mask of one line hides only that, and only from the ordinary kernel" (
-  lines: List<SomeLine>,
-  named: SomeLine,
+test "a mask of one interrupt hides only that, and only from the ordinary kernel" (
+  events: List<SomeInterrupt>,
+  named: SomeInterrupt,
 ) {
   var pipeline = Pipeline(130)
   pipeline.set_mask(Mask.only(named))
-  events = lines + [named, named]
-  for line in events { pipeline.raise(line) }
-  expect pipeline.serve(:urgent) == events.sorted()
-  expect pipeline.serve(:ordinary) == events.filter(line => line != named).sorted()
+  all = events + [named, named]
+  for interrupt in all { pipeline.raise(interrupt) }
+  expect pipeline.serve(:urgent) == all.sorted()
+  expect pipeline.serve(:ordinary) == all.filter(interrupt => interrupt != named).sorted()
 
   pipeline.set_mask(none)
-  expect pipeline.serve(:ordinary) == events.filter(line => line == named)
+  expect pipeline.serve(:ordinary) == all.filter(interrupt => interrupt == named)
 }
 
 test "a count that wouldn't fit in 16 bits is replayed exactly" {
@@ -50,7 +50,7 @@ test "a count that wouldn't fit in 16 bits is replayed exactly" {
   expect pipeline.serve(:ordinary).size == 70_000
 }
 
-test "a handler that has begun isn't interrupted by a lower line" {
+test "a handler that has begun isn't preempted by an interrupt that's declared before it" {
   var pipeline = Pipeline(2)
   pipeline.raise(1)
   pipeline.start(:urgent, 1)

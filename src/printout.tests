@@ -14,12 +14,12 @@ pub fn timeline(run: Model, is_tracing: Bool) -> List<Text> {
 // the last line.
 pub fn summary(run: Model) -> List<Text> {
   var rows = List<Text>()
-  for line, records in run.handler_records {
+  for interrupt, records in run.handler_records {
     for kernel in YardKernel.all {
-      if run.yard.handlers[line].of(kernel) is none { continue }
+      if run.yard.handlers[interrupt].of(kernel) is none { continue }
       record = records.of(kernel)
       counts = "{record.received} {record.waits.size} {record.deferred} {record.most_waiting}"
-      rows.push("i{line} {kernel.name} {counts} {spread(record.waits)}")
+      rows.push("i{interrupt} {kernel.name} {counts} {spread(record.waits)}")
     }
   }
 

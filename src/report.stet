@@ -1,10 +1,9 @@
 // The words and tables that the command prints.
 import unicode { Align }
-import ./backlog { Line }
 import ./kernel { Kernel }
 import ./machine { Machine, Notice }
 import ./nanos { Nanos }
-import ./script { Script }
+import ./script { InterruptId, Script }
 import ./tally { Tally, Times }
 
 // Returns a line for a crossing, a dropped message or a missed deadline. `elapsed` is what the
@@ -38,16 +37,16 @@ pub fn detail(machine: Machine, notice: Notice, elapsed: Nanos) -> Text? {
   (interrupts, tasks) = (machine.script.interrupts[..], machine.script.tasks[..])
   queues = machine.script.queues[..]
   match notice {
-    :arrived(line) => "{interrupts[line].name} arrived"
-    :started(kernel, line) if interrupts[line].handler_time.of(kernel) is not none =>
-      "{interrupts[line].name}'s {kernel.name} handler started, after {nanos.text(elapsed)}"
-    :handled(:urgent, line) if is_deferred(machine, line) =>
-      "{interrupts[line].name} was deferred: {waiting(machine, line)} waiting"
-    :handled(kernel, line) if interrupts[line].handler_time.of(kernel) is not none =>
-      "{interrupts[line].name}'s {kernel.name} handler ended"
+    :arrived(interrupt) => "{interrupts[interrupt].name} arrived"
+    :started(kernel, interrupt) if interrupts[interrupt].handler_time.of(kernel) is not none =>
+      "{interrupts[interrupt].name}'s {kernel.name} handler started, after {nanos.text(elapsed)}"
+    :handled(:urgent, interrupt) if is_deferred(machine, interrupt) =>
+      "{interrupts[interrupt].name} was deferred: {waiting(machine, interrupt)} waiting"
+    :handled(kernel, interrupt) if interrupts[interrupt].handler_time.of(kernel) is not none =>
+      "{interrupts[interrupt].name}'s {kernel.name} handler ended"
     :started(_, _) | :handled(_, _) | :crossed(_, _, _) | :sent(_, _, _, :dropped) => none
     :masked(task, :all) => "{tasks[task].name} masked"
-    :masked(task, :only(line)) => "{tasks[task].name} masked {interrupts[line].name}"
+    :masked(task, :only(interrupt)) => "{tasks[task].name} masked {interrupts[interrupt].name}"
     :unmasked(task) => "{tasks[task].name} unmasked{replay_list(machine)}"
     :sent(task, _, queue, :queued) =>
       "{tasks[task].name} sent to {queues[queue].name}: {machine.mailboxes[queue].waiting} waiting"
@@ -61,20 +60,20 @@ pub fn detail(machine: Machine, notice: Notice, elapsed: Nanos) -> Text? {
   }
 }
 
-fn is_deferred(machine: Machine, line: Line) -> Bool {
-  machine.pipeline.holds_back(line)
-    and machine.script.interrupts[line].handler_time.ordinary is not none
+fn is_deferred(machine: Machine, interrupt: InterruptId) -> Bool {
+  machine.pipeline.holds_back(interrupt)
+    and machine.script.interrupts[interrupt].handler_time.ordinary is not none
 }
 
-fn waiting(machine: Machine, line: Line) -> Int {
-  machine.pipeline.stages.ordinary.waiting.count(line)
+fn waiting(machine: Machine, interrupt: InterruptId) -> Int {
+  machine.pipeline.stages.ordinary.waiting.count(interrupt)
 }
 
 fn replay_list(machine: Machine) -> Text {
-  var parts = List<Text>(), first: Line = 0
-  while machine.pipeline.stages.ordinary.waiting.next_from(first) is some(line) {
-    parts.push("{waiting(machine, line)} {machine.script.interrupts[line].name}")
-    first = line + 1
+  var parts = List<Text>(), start: InterruptId = 0
+  while machine.pipeline.stages.ordinary.waiting.next_from(start) is some(interrupt) {
+    parts.push("{waiting(machine, interrupt)} {machine.script.interrupts[interrupt].name}")
+    start = interrupt + 1
   }
 
   if parts.is_empty() { "" } else { ", replaying {parts.join(", ")}" }
@@ -92,10 +91,10 @@ pub fn summary(script: Script, totals: Tally) -> Text {
 
 fn handler_table(script: Script, totals: Tally) -> Text {
   var rows = List<List<Text>>()
-  for line, interrupt in script.interrupts {
+  for id, interrupt in script.interrupts {
     for kernel in Kernel.all {
       if interrupt.handler_time.of(kernel) is none { continue }
-      handler = totals.handlers[line].of(kernel)
+      handler = totals.handlers[id].of(kernel)
       counts = [handler.received, handler.waits.count, handler.deferred, handler.most_waiting]
       rows.push(row(interrupt.name, kernel.name, counts, handler.waits))
     }

@@ -1,8 +1,9 @@
 // What a script describes: a computer's interrupts and queues, and the tasks that they wake.
-import ./backlog { Line }
 import ./kernel { Kernel, PerKernel }
 import ./nanos { Nanos }
-import ./pipeline { Mask }
+
+// An interrupt's position in `Script.interrupts`. Lower ones are served first.
+pub type InterruptId = Size
 
 // A task's position in `Script.tasks`. Lower ones run first.
 pub type TaskId = Size
@@ -10,7 +11,6 @@ pub type TaskId = Size
 // A queue's position in `Script.queues`.
 pub type QueueId = Size
 
-// An interrupt's position in `interrupts` is its line.
 pub type Script {
   pub readonly interrupts: List<Interrupt>,
   pub readonly queues: List<Queue>,
@@ -18,9 +18,9 @@ pub type Script {
 } where has_one_reader_each(queues, tasks)
   // A handler wakes each task that's declared on its interrupt and in its kernel once, and no
   // other.
-  claim every line in 0..@interrupts.size, kernel: Kernel, id: TaskId {
-    @interrupts[line].wakes.of(kernel).count_of(id)
-      == Int(id < @tasks.size and @tasks[id].is_on(kernel, line))
+  claim every interrupt in 0..@interrupts.size, kernel: Kernel, id: TaskId {
+    @interrupts[interrupt].wakes.of(kernel).count_of(id)
+      == Int(id < @tasks.size and @tasks[id].is_on(kernel, interrupt))
   }
 
 // A queue's `reader` is declared on it, and no other task is.
@@ -49,13 +49,13 @@ pub fn Script.new(
   tasks.sort_by(task => -task.priority)
   for edit interrupt in interrupts { interrupt.wakes = PerKernel { urgent: [], ordinary: [] } }
   for id, task in tasks {
-    invariant every line in 0..interrupts.size, kernel: Kernel, other: TaskId {
-      interrupts[line].wakes.of(kernel).count_of(other)
-        == Int(other < id and tasks[other].is_on(kernel, line))
+    invariant every interrupt in 0..interrupts.size, kernel: Kernel, other: TaskId {
+      interrupts[interrupt].wakes.of(kernel).count_of(other)
+        == Int(other < id and tasks[other].is_on(kernel, interrupt))
     }
 
     match task.source {
-      :interrupt(line) => interrupts[line].wakes.of(task.home).push(TaskId(id))
+      :interrupt(interrupt) => interrupts[interrupt].wakes.of(task.home).push(TaskId(id))
       :queue(queue) => queues[queue].reader = id
     }
   }
@@ -63,8 +63,8 @@ pub fn Script.new(
   Script { interrupts, queues, tasks }
 }
 
-pub spec fn Script.has_ordinary_handler(self, line: Line) -> Bool {
-  @interrupts.get(line)?.handler_time.ordinary is not none
+pub spec fn Script.has_ordinary_handler(self, interrupt: InterruptId) -> Bool {
+  @interrupts.get(interrupt)?.handler_time.ordinary is not none
 }
 
 pub data Interrupt {
@@ -89,7 +89,7 @@ pub fn Queue.fate(self, waiting: Size) -> Fate {
   if waiting < @holds { :queued } else if @overwrites { :overwrote } else { :dropped }
 }
 
-pub type Source = interrupt(Line) | queue(QueueId)
+pub type Source = interrupt(InterruptId) | queue(QueueId)
 
 // A task runs its steps once for each event or message from its source. Such a run is a job.
 pub data Task {
@@ -101,12 +101,15 @@ pub data Task {
   steps: List<Step> = [],  // The last one is an `end`, and no other is.
 }
 
-pub spec fn Task.is_on(self, kernel: Kernel, line: Int) -> Bool {
-  @home == kernel and @source is :interrupt(own) and own == line
+pub spec fn Task.is_on(self, kernel: Kernel, interrupt: Int) -> Bool {
+  @home == kernel and @source is :interrupt(own) and own == interrupt
 }
 
 // `call` is how a report names the step.
 pub data Step { action: Action, call: Text, line_number: Int }
+
+// The interrupts whose ordinary handlers may not start.
+pub type Mask = all | only(InterruptId)
 
 pub type Action =
   | compute(Nanos)

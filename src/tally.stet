@@ -1,13 +1,12 @@
 // Times what the machine does. The kernels only count their events, so this keeps the arrival time
-// of each one that's still in the machine. Events on one line are served in the order they came. It
-// does the same for the messages in each queue.
+// of each one that's still in the machine. One interrupt's events are served in the order they
+// came. It does the same for the messages in each queue.
 import ./arrivals { Arrivals }
-import ./backlog { Line }
 import ./kernel { Kernel, PerKernel }
 import ./machine { History, Machine, Notice, all_sends, sends }
 import ./messages { Message, Messages }
 import ./nanos { Nanos }
-import ./script { Fate, QueueId, Script, Task, TaskId }
+import ./script { Fate, InterruptId, QueueId, Script, Task, TaskId }
 
 // A summary of some lengths of time.
 pub type Times {
@@ -67,8 +66,8 @@ pub type Tally {
 // The columns Handled, Jobs, Strays, Sent, Read, Dropped and Overwritten count just what has been
 // heard.
 pub spec fn Tally.has_exact_counts(self) -> Bool {
-  are_handlers_exact = every line in 0..@handlers.size, kernel: Kernel {
-    @handlers[line].of(kernel).waits.count == @heard.count_of(:started(kernel, line))
+  are_handlers_exact = every interrupt in 0..@handlers.size, kernel: Kernel {
+    @handlers[interrupt].of(kernel).waits.count == @heard.count_of(:started(kernel, interrupt))
   }
 
   are_queues_exact = every id, queue in @queues {
@@ -104,9 +103,9 @@ pub fn Tally.record(edit self, machine: Machine, notice: Notice) -> Nanos {
 
   @heard = proof_only(@heard + [notice])
   match notice {
-    :arrived(line) => @handlers[line].urgent.receive(machine.now, is_deferred: false)
-    :started(kernel, line) => return @start_handler(kernel, line, machine.now)
-    :handled(kernel, line) => @finish_handler(kernel, line, machine)
+    :arrived(interrupt) => @handlers[interrupt].urgent.receive(machine.now, is_deferred: false)
+    :started(kernel, interrupt) => return @start_handler(kernel, interrupt, machine.now)
+    :handled(kernel, interrupt) => @finish_handler(kernel, interrupt, machine)
     :crossed(task, :ordinary, _) => @tasks[task].strays += 1
     :sent(task, _, queue, fate) => {
       origin = @tasks[task].jobs.first() else panic("a task only sends in a job")
@@ -127,20 +126,23 @@ fn HandlerTally.receive(edit self, arrival: Nanos, is_deferred: Bool) {
   @most_waiting = max(@most_waiting, @waiting.size)
 }
 
-fn Tally.start_handler(edit self, kernel: Kernel, line: Line, now: Nanos) -> Nanos {
-  edit handler = @handlers[line].of(kernel)
+fn Tally.start_handler(edit self, kernel: Kernel, interrupt: InterruptId, now: Nanos) -> Nanos {
+  edit handler = @handlers[interrupt].of(kernel)
   arrival = handler.waiting.pop() else panic("a handler only starts for an event")
   @being_handled.of(kernel) = arrival
   handler.waits.add(now - arrival)
   now - arrival
 }
 
-fn Tally.finish_handler(edit self, kernel: Kernel, line: Line, machine: Machine) {
+fn Tally.finish_handler(edit self, kernel: Kernel, interrupt: InterruptId, machine: Machine) {
   arrival = @being_handled.of(kernel)
-  interrupt = machine.script.interrupts[line]
-  for task in interrupt.wakes.of(kernel) { @tasks[task].jobs.push(arrival) }
-  if kernel == :urgent and interrupt.handler_time.ordinary is not none {
-    @handlers[line].ordinary.receive(arrival, is_deferred: machine.pipeline.holds_back(line))
+  declared = machine.script.interrupts[interrupt]
+  for task in declared.wakes.of(kernel) { @tasks[task].jobs.push(arrival) }
+  if kernel == :urgent and declared.handler_time.ordinary is not none {
+    @handlers[interrupt].ordinary.receive(
+      arrival,
+      is_deferred: machine.pipeline.holds_back(interrupt),
+    )
   }
 }
 

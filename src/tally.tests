@@ -15,8 +15,8 @@ fn Rig.new(text: Str) -> Rig {
 // Delivers the events, and does all the work that they cause.
 fn Rig.run(edit self, events: [(Int, Int)]) {
   edit tally = @tally
-  for (time, line) in events {
-    @machine.deliver(time, line, (state, notice) => { _ = tally.record(state, notice) })
+  for (time, interrupt) in events {
+    @machine.deliver(time, interrupt, (state, notice) => { _ = tally.record(state, notice) })
   }
 
   @machine.drain((state, notice) => { _ = tally.record(state, notice) })
@@ -36,16 +36,16 @@ test "every figure in the tally is the plain model's" (seed: u32) {
   rig.run(events)
 
   expected = model.run(yard)
-  for line, pair in rig.tally.handlers {
-    records = expected.handler_records[line]
+  for interrupt, pair in rig.tally.handlers {
+    records = expected.handler_records[interrupt]
     for (kernel, record) in [(Kernel.urgent, records.urgent), (Kernel.ordinary, records.ordinary)] {
       handler = pair.of(kernel)
       expect_summary(handler.waits, record.waits)
       expect handler.deferred == record.deferred and handler.most_waiting == record.most_waiting
 
       // Each kernel handles every event that's meant for it, once.
-      is_meant = kernel == :urgent or yard.handlers[line].ordinary is not none
-      arrived = events.count(((_, source)) => source == line and is_meant)
+      is_meant = kernel == :urgent or yard.handlers[interrupt].ordinary is not none
+      arrived = events.count(((_, source)) => source == interrupt and is_meant)
       expect handler.received == arrived and handler.waits.count == arrived
     }
   }
@@ -71,7 +71,7 @@ test "the mean of the largest times doesn't overflow" {
 fn memory_for(script: Str, count: Int, gap: Nanos) -> Int {
   var rig = Rig(script), events = List<(Int, Int)>()
   for round in 0..count {
-    for line in 0..rig.machine.script.interrupts.size { events.push((round * gap, line)) }
+    for interrupt in 0..rig.machine.script.interrupts.size { events.push((round * gap, interrupt)) }
   }
 
   sim.bytes_allocated(() => rig.run(events))
@@ -113,7 +113,9 @@ test "a queue's memory goes by what's waiting, and not by its size or the run's 
 fn tally_after_backlog(script: Str) -> Tally {
   var rig = Rig(hog + script), events: List<(Int, Int)> = [(0, 0)]
   for round in 1..=2_000 {
-    for line in 1..rig.machine.script.interrupts.size { events.push((uneven_time(round), line)) }
+    for interrupt in 1..rig.machine.script.interrupts.size {
+      events.push((uneven_time(round), interrupt))
+    }
   }
 
   rig.run(events)

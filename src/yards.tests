@@ -16,11 +16,11 @@ pub type Op =
   | compute(Int)
   | call(kernel: YardKernel, time: Int)
   | send(queue: Int)
-  | mask(line: Int?)  // none for a plain mask
+  | mask(interrupt: Int?)  // none for a plain mask
   | unmask
   | end
 
-pub type Cause = event(line: Int) | message(queue: Int)
+pub type Cause = event(interrupt: Int) | message(queue: Int)
 
 pub data YardTask { home: YardKernel, cause: Cause, priority: Int, deadline: Int?, ops: List<Op> }
 
@@ -103,13 +103,13 @@ fn Yard.add_queues(edit self, seed: Int) {
 // hold something back even among many interrupts.
 fn Yard.name_masks(edit self, seed: Int) {
   var rng = random.new(seed + (1 << 32))
-  lines = List.filled_by(@handlers.size, line => line)
-  timers = lines.filter(line => @timers[line] is not none)
+  interrupts = List.filled_by(@handlers.size, interrupt => interrupt)
+  timers = interrupts.filter(interrupt => @timers[interrupt] is not none)
   for edit task in @tasks {
     for edit op in task.ops {
       if op is not :mask(_) or rng.chance(0.25) { continue }
       is_timer = not timers.is_empty() and rng.chance(0.5)
-      op = :mask(if is_timer { rng.choice(timers) } else { rng.choice(lines) })
+      op = :mask(if is_timer { rng.choice(timers) } else { rng.choice(interrupts) })
     }
   }
 }
@@ -179,13 +179,13 @@ fn random_handlers(edit rng: Rng) -> Pair<Int?> {
 }
 
 fn task_on_interrupt(handlers: [Pair<Int?>], edit rng: Rng) -> YardTask {
-  line = rng.below(handlers.size)
+  interrupt = rng.below(handlers.size)
   var home = random_kernel(edit rng)
-  if handlers[line].of(home) is none {
+  if handlers[interrupt].of(home) is none {
     home = if home == :urgent { :ordinary } else { :urgent }
   }
 
-  random_task(home, :event(line), edit rng)
+  random_task(home, :event(interrupt), edit rng)
 }
 
 fn random_task(home: YardKernel, cause: Cause, edit rng: Rng) -> YardTask {
@@ -215,7 +215,7 @@ pub fn Op.text(self) -> Text {
     :call(kernel, time) => "call {kernel.name}{time}"
     :send(queue) => "send q{queue}"
     :mask(none) => "mask"
-    :mask(some(line)) => "mask i{line}"
+    :mask(some(interrupt)) => "mask i{interrupt}"
     :unmask => "unmask"
     :end => "end"
   }
@@ -230,7 +230,7 @@ pub fn time_text(time: Int) -> Text {
 }
 
 pub fn Yard.events_file(self) -> Text {
-  @events.map(((time, line)) => "{time}ns i{line}\n").join("")
+  @events.map(((time, interrupt)) => "{time}ns i{interrupt}\n").join("")
 }
 
 // Returns where one of a task's steps is in the script.
@@ -241,13 +241,13 @@ pub fn Yard.line_number(self, task: Int, step: Int) -> Int {
 
 pub fn Yard.script(self) -> Text {
   var text = ""
-  for line, times in @handlers {
-    text += "interrupt i{line}"
+  for interrupt, times in @handlers {
+    text += "interrupt i{interrupt}"
     for kernel in YardKernel.all {
       if times.of(kernel) is some(time) { text += " {kernel.name} {time}ns" }
     }
 
-    if @timers[line] is some(timer) {
+    if @timers[interrupt] is some(timer) {
       text += " every {timer.period}ns"
       if timer.from is some(time) { text += " from {time}ns" }
     }
@@ -266,7 +266,7 @@ pub fn Yard.script(self) -> Text {
 
   for id, task in @tasks {
     source = match task.cause {
-      :event(line) => "i{line}"
+      :event(interrupt) => "i{interrupt}"
       :message(queue) => "q{queue}"
     }
 

@@ -219,8 +219,8 @@ test "if no task strays, adding an ordinary event never moves an urgent job's en
   var rng = random.new(seed + (2 << 32))
   yard.handlers.push(Pair { urgent: none, ordinary: rng.below(50) })
   yard.timers.push(none)
-  lines = List.filled_by(yard.handlers.size, line => line)
-  ordinary = lines.filter(line => yard.handlers[line].urgent is none)
+  interrupts = List.filled_by(yard.handlers.size, interrupt => interrupt)
+  ordinary = interrupts.filter(interrupt => yard.handlers[interrupt].urgent is none)
   added = (max(yard.end_of_input() + rng.below(200) - 100, 0), ordinary[rng.below(ordinary.size)])
   busier = Yard { ..yard, events: (yard.events + [added]).sorted_by(((time, _)) => time) }
   with_small_limit(() => {
