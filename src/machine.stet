@@ -175,6 +175,11 @@ fn Machine.run<E>(edit self, limit: Nanos, tell: fn(Machine, Notice) fails E) {
   }
 }
 
+// Whether an event that the urgent kernel has just finished with has to wait for an `unmask`.
+pub fn Machine.defers(self, interrupt: InterruptId) -> Bool {
+  @pipeline.holds_back(interrupt) and @script.interrupts[interrupt].has_handler(:ordinary)
+}
+
 type Activity = handler(Kernel, InterruptId) | task(TaskId) | idle
 
 // Decides who has the processor. As calls, this and `step_task` would slow every run by a tenth.
@@ -428,7 +433,7 @@ fn Machine.step_handler(
   // An event that arrives at this very moment may have to go first, so no handler starts yet. But
   // the urgent kernel also sees the events that it has no handler for, and passes them straight on.
   declared = @script.interrupts[interrupt]
-  if @now == limit and declared.handler_time.of(kernel) is not none { return :paused }
+  if @now == limit and declared.has_handler(kernel) { return :paused }
   if @pipeline.stages.of(kernel).running is none {
     @pipeline.start(kernel, interrupt)
     return note(edit @history, :started(kernel, interrupt))
@@ -439,10 +444,7 @@ fn Machine.step_handler(
 
   @pipeline.finish(kernel)
   @scheduler.add_jobs(declared.wakes.of(kernel))
-  if kernel == :urgent and declared.handler_time.ordinary is not none {
-    @pipeline.pass_on(interrupt)
-  }
-
+  if kernel == :urgent and declared.has_handler(:ordinary) { @pipeline.pass_on(interrupt) }
   note(edit @history, :handled(kernel, interrupt))
 }
 

@@ -168,7 +168,7 @@ fn Parser.attach(edit self, name: Str, home: Kernel) -> Source {
   source = @sources.get(name)
     else fail Mistake { message: "no interrupt or queue {name} is declared above" }
   match source {
-    :interrupt(interrupt) => if @interrupts[interrupt].handler_time.of(home) is none {
+    :interrupt(interrupt) => if not @interrupts[interrupt].has_handler(home) {
       fail Mistake { message: "{name} has no {home.name} handler to wake this task" }
     }
     :queue(queue) => {

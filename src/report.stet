@@ -38,11 +38,11 @@ pub fn detail(machine: Machine, notice: Notice, elapsed: Nanos) -> Text? {
   queues = machine.script.queues[..]
   match notice {
     :arrived(interrupt) => "{interrupts[interrupt].name} arrived"
-    :started(kernel, interrupt) if interrupts[interrupt].handler_time.of(kernel) is not none =>
+    :started(kernel, interrupt) if interrupts[interrupt].has_handler(kernel) =>
       "{interrupts[interrupt].name}'s {kernel.name} handler started, after {nanos.text(elapsed)}"
-    :handled(:urgent, interrupt) if is_deferred(machine, interrupt) =>
+    :handled(:urgent, interrupt) if machine.defers(interrupt) =>
       "{interrupts[interrupt].name} was deferred: {waiting(machine, interrupt)} waiting"
-    :handled(kernel, interrupt) if interrupts[interrupt].handler_time.of(kernel) is not none =>
+    :handled(kernel, interrupt) if interrupts[interrupt].has_handler(kernel) =>
       "{interrupts[interrupt].name}'s {kernel.name} handler ended"
     :started(_, _) | :handled(_, _) | :crossed(_, _, _) | :sent(_, _, _, :dropped) => none
     :masked(task, :all) => "{tasks[task].name} masked"
@@ -58,11 +58,6 @@ pub fn detail(machine: Machine, notice: Notice, elapsed: Nanos) -> Text? {
     }
     :finished(task) => "{tasks[task].name} finished, after {nanos.text(elapsed)}"
   }
-}
-
-fn is_deferred(machine: Machine, interrupt: InterruptId) -> Bool {
-  machine.pipeline.holds_back(interrupt)
-    and machine.script.interrupts[interrupt].handler_time.ordinary is not none
 }
 
 fn waiting(machine: Machine, interrupt: InterruptId) -> Int {
@@ -93,7 +88,7 @@ fn handler_table(script: Script, totals: Tally) -> Text {
   var rows = List<List<Text>>()
   for id, interrupt in script.interrupts {
     for kernel in Kernel.all {
-      if interrupt.handler_time.of(kernel) is none { continue }
+      if not interrupt.has_handler(kernel) { continue }
       handler = totals.handlers[id].of(kernel)
       counts = [handler.received, handler.waits.count, handler.deferred, handler.most_waiting]
       rows.push(row(interrupt.name, kernel.name, counts, handler.waits))

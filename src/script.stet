@@ -74,6 +74,8 @@ pub data Interrupt {
   wakes: PerKernel<List<TaskId>> = PerKernel { urgent: [], ordinary: [] },
 }
 
+pub fn Interrupt.has_handler(self, kernel: Kernel) -> Bool { @handler_time.of(kernel) is not none }
+
 // A timer with no `from` starts at 0.
 pub data Timer { from: Nanos?, period: Nanos } where period > 0
 

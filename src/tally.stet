@@ -138,11 +138,8 @@ fn Tally.finish_handler(edit self, kernel: Kernel, interrupt: InterruptId, machi
   arrival = @being_handled.of(kernel)
   declared = machine.script.interrupts[interrupt]
   for task in declared.wakes.of(kernel) { @tasks[task].jobs.push(arrival) }
-  if kernel == :urgent and declared.handler_time.ordinary is not none {
-    @handlers[interrupt].ordinary.receive(
-      arrival,
-      is_deferred: machine.pipeline.holds_back(interrupt),
-    )
+  if kernel == :urgent and declared.has_handler(:ordinary) {
+    @handlers[interrupt].ordinary.receive(arrival, is_deferred: machine.defers(interrupt))
   }
 }
 
