@@ -68,9 +68,9 @@ fn Observer.hear(edit self, state: Machine, notice: Notice) {
   claim if (old @totals).has_exact_counts() { @totals.has_exact_counts() }
   claim if notice is :crossed(_, _, _) | :sent(_, _, _, :dropped) { Console.print.calls.size == 1 }
 
-  elapsed = @totals.record(state, notice)
-  if @is_tracing and report.detail(state, notice, elapsed) is some(line) { @print(state.now, line) }
-  if report.incident(state, notice, elapsed) is some(line) { @print(state.now, line) }
+  @totals.record(state, notice)
+  if @is_tracing and report.detail(state, @totals, notice) is some(line) { @print(state.now, line) }
+  if report.incident(state, @totals, notice) is some(line) { @print(state.now, line) }
 }
 
 fn Observer.print(edit self, now: Nanos, line: Str) {

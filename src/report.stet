@@ -2,13 +2,13 @@
 import unicode { Align }
 import ./kernel { Kernel }
 import ./machine { Machine, Notice }
-import ./nanos { Nanos }
+import ./nanos
 import ./script { InterruptId, Script }
 import ./tally { Tally, Times }
 
-// Returns a line for a crossing, a dropped message or a missed deadline. `elapsed` is what the
-// tally gave for the notice.
-pub fn incident(machine: Machine, notice: Notice, elapsed: Nanos) -> Text? {
+// Returns a line for a crossing, a dropped message or a missed deadline. The tally has just
+// recorded the notice.
+pub fn incident(machine: Machine, totals: Tally, notice: Notice) -> Text? {
   claim if notice is :crossed(_, _, _) | :sent(_, _, _, :dropped) { result is not none }
 
   match notice {
@@ -23,9 +23,12 @@ pub fn incident(machine: Machine, notice: Notice, elapsed: Nanos) -> Text? {
       reason = "{machine.script.queues[queue].name} was full"
       "{task.name} dropped a message: {reason} (line {task.steps[at].line_number})"
     }
-    :finished(id) if tally.is_late(machine.script.tasks[id], elapsed) => {
+    :finished(id) => {
       task = machine.script.tasks[id]
-      "{task.name} missed its deadline of {nanos.text(try task.deadline)}: it took {nanos.text(elapsed)}"
+      response = totals.tasks[id].responses.latest
+      if not tally.is_late(task, response) { return none }
+      deadline = nanos.text(try task.deadline)
+      "{task.name} missed its deadline of {deadline}: it took {nanos.text(response)}"
     }
     else => none
   }
@@ -33,13 +36,15 @@ pub fn incident(machine: Machine, notice: Notice, elapsed: Nanos) -> Text? {
 
 // Returns the line that a trace adds to any incident. There's none for a crossing or a drop, or
 // where the urgent kernel only passes an event straight on.
-pub fn detail(machine: Machine, notice: Notice, elapsed: Nanos) -> Text? {
+pub fn detail(machine: Machine, totals: Tally, notice: Notice) -> Text? {
   (interrupts, tasks) = (machine.script.interrupts[..], machine.script.tasks[..])
   queues = machine.script.queues[..]
   match notice {
     :arrived(interrupt) => "{interrupts[interrupt].name} arrived"
-    :started(kernel, interrupt) if interrupts[interrupt].has_handler(kernel) =>
-      "{interrupts[interrupt].name}'s {kernel.name} handler started, after {nanos.text(elapsed)}"
+    :started(kernel, interrupt) if interrupts[interrupt].has_handler(kernel) => {
+      wait = totals.handlers[interrupt].of(kernel).waits.latest
+      "{interrupts[interrupt].name}'s {kernel.name} handler started, after {nanos.text(wait)}"
+    }
     :handled(:urgent, interrupt) if machine.defers(interrupt) =>
       "{interrupts[interrupt].name} was deferred: {waiting(machine, interrupt)} waiting"
     :handled(kernel, interrupt) if interrupts[interrupt].has_handler(kernel) =>
@@ -54,9 +59,11 @@ pub fn detail(machine: Machine, notice: Notice, elapsed: Nanos) -> Text? {
       "{tasks[task].name} overwrote the oldest message in {queues[queue].name}"
     :read(queue) => {
       reader = tasks[queues[queue].reader]
-      "{reader.name} read from {queues[queue].name}, after {nanos.text(elapsed)}"
+      wait = totals.queues[queue].waits.latest
+      "{reader.name} read from {queues[queue].name}, after {nanos.text(wait)}"
     }
-    :finished(task) => "{tasks[task].name} finished, after {nanos.text(elapsed)}"
+    :finished(task) =>
+      "{tasks[task].name} finished, after {nanos.text(totals.tasks[task].responses.latest)}"
   }
 }
 

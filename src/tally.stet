@@ -13,6 +13,7 @@ pub type Times {
   pub readonly count: Size = 0,
   pub readonly best: Nanos = Int.max_value(),
   pub readonly worst: Nanos = 0,
+  pub readonly latest: Nanos = 0,
   total: i128 = 0,
 }
 
@@ -20,6 +21,7 @@ fn Times.add(edit self, time: Nanos) {
   @count += 1
   @best = min(@best, time)
   @worst = max(@worst, time)
+  @latest = time
   @total += time
 }
 
@@ -95,28 +97,25 @@ pub fn Tally.new(script: Script) -> Tally {
   }
 }
 
-// Takes note of what has just happened. For a handler that starts or a job that ends, it returns
-// the time since the event arrived, for a message that's read, its wait, and for anything else, 0.
-pub fn Tally.record(edit self, machine: Machine, notice: Notice) -> Nanos {
+// Takes note of what has just happened.
+pub fn Tally.record(edit self, machine: Machine, notice: Notice) {
   claim @heard == old @heard + [notice]
   claim if (old self).has_exact_counts() { @has_exact_counts() }
 
   @heard = proof_only(@heard + [notice])
   match notice {
     :arrived(interrupt) => @handlers[interrupt].urgent.receive(machine.now, is_deferred: false)
-    :started(kernel, interrupt) => return @start_handler(kernel, interrupt, machine.now)
+    :started(kernel, interrupt) => @start_handler(kernel, interrupt, machine.now)
     :handled(kernel, interrupt) => @finish_handler(kernel, interrupt, machine)
     :crossed(task, :ordinary, _) => @tasks[task].strays += 1
     :sent(task, _, queue, fate) => {
       origin = @tasks[task].jobs.first() else panic("a task only sends in a job")
       @queues[queue].receive(Message { origin, sent_at: machine.now }, fate)
     }
-    :read(queue) => return @read_message(queue, machine)
-    :finished(task) => return @finish_job(task, machine)
+    :read(queue) => @read_message(queue, machine)
+    :finished(task) => @finish_job(task, machine)
     :crossed(_, :urgent, _) | :masked(_, _) | :unmasked(_) => {}
   }
-
-  0
 }
 
 fn HandlerTally.receive(edit self, arrival: Nanos, is_deferred: Bool) {
@@ -126,12 +125,11 @@ fn HandlerTally.receive(edit self, arrival: Nanos, is_deferred: Bool) {
   @most_waiting = max(@most_waiting, @waiting.size)
 }
 
-fn Tally.start_handler(edit self, kernel: Kernel, interrupt: InterruptId, now: Nanos) -> Nanos {
+fn Tally.start_handler(edit self, kernel: Kernel, interrupt: InterruptId, now: Nanos) {
   edit handler = @handlers[interrupt].of(kernel)
   arrival = handler.waiting.pop() else panic("a handler only starts for an event")
   @being_handled.of(kernel) = arrival
   handler.waits.add(now - arrival)
-  now - arrival
 }
 
 fn Tally.finish_handler(edit self, kernel: Kernel, interrupt: InterruptId, machine: Machine) {
@@ -170,22 +168,19 @@ spec fn is_after_send(after: Arrivals, before: Arrivals, time: Nanos, fate: Fate
   }
 }
 
-fn Tally.read_message(edit self, id: QueueId, machine: Machine) -> Nanos {
+fn Tally.read_message(edit self, id: QueueId, machine: Machine) {
   edit queue = @queues[id]
   message = queue.waiting.pop() else panic("only a message that's waiting is read")
   @tasks[machine.script.queues[id].reader].jobs.push(message.origin)
-  wait = machine.now - message.sent_at
-  queue.waits.add(wait)
-  wait
+  queue.waits.add(machine.now - message.sent_at)
 }
 
-fn Tally.finish_job(edit self, id: TaskId, machine: Machine) -> Nanos {
+fn Tally.finish_job(edit self, id: TaskId, machine: Machine) {
   edit task = @tasks[id]
   arrival = task.jobs.pop() else panic("a job only runs for an event")
   response = machine.now - arrival
   task.responses.add(response)
   task.missed += Int(is_late(machine.script.tasks[id], response))
-  response
 }
 
 // A job that ends just at its deadline is on time.

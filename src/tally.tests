@@ -16,16 +16,16 @@ fn Rig.new(text: Str) -> Rig {
 fn Rig.run(edit self, events: [(Int, Int)]) {
   edit tally = @tally
   for (time, interrupt) in events {
-    @machine.deliver(time, interrupt, (state, notice) => { _ = tally.record(state, notice) })
+    @machine.deliver(time, interrupt, (state, notice) => tally.record(state, notice))
   }
 
-  @machine.drain((state, notice) => { _ = tally.record(state, notice) })
+  @machine.drain((state, notice) => tally.record(state, notice))
 }
 
 fn expect_summary(times: Times, all: [Int]) {
   expect times.count == all.size
   if all.is_empty() { return }
-  expect times.best == all.min() and times.worst == all.max()
+  expect times.best == all.min() and times.worst == all.max() and times.latest == all.last()
   expect times.mean() == all.sum() / all.size
 }
 
