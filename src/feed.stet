@@ -1,34 +1,17 @@
 // Merges the lines of an events file with the script's timers, in order of time.
+import ./machine
 import ./nanos { Nanos }
 import ./parser { InvalidLine }
-import ./script { InterruptId, Script, Timer }
-
-// The next time that a timer fires.
-data Tick { time: Nanos, interrupt: InterruptId, period: Nanos }
-
-fn is_earlier(a: Tick, b: Tick) -> Bool {
-  a.time < b.time or (a.time == b.time and a.interrupt < b.interrupt)
-}
-
-// A timer that starts at 0 only because the script doesn't say when.
-data DefaultTimer { name: Text, period: Nanos }
-
-// How many of its periods may come before the first event. With more, a run would seem to hang.
-const max_periods_before_events = 100_000_000
+import ./run { Run }
+import ./script { InterruptId, Script }
+import ./timers { Timers }
 
 pub type Feed {
-  interrupts: Map<List<u8>, InterruptId>,
-  ticks: Heap<Tick>,
-  unchecked_timers: List<DefaultTimer>,  // This is empty after the first event.
+  interrupts: Map<List<u8>, InterruptId>,  // by name
+  pub readonly timers: Timers,
   pub readonly until: Nanos?,
-  latest: Nanos = 0,
+  latest_event: Nanos? = none,
   line_number: Int = 0,
-}
-  claim is_heap(@ticks.items(), is_earlier)
-
-// Whether some timer's next tick, which hasn't been delivered, is due before this time.
-pub spec fn Feed.owes_tick_before(self, time: Int) -> Bool {
-  any tick in @ticks.items() { tick.time < time }
 }
 
 // This stops the reading of events, when one is later than `until`.
@@ -37,18 +20,8 @@ pub data PastTheEnd {}
 // Nothing arrives after `until`.
 pub fn Feed.new(script: Script, until: Nanos?) -> Feed {
   var interrupts = Map<List<u8>, InterruptId>()
-  var ticks = Heap<Tick>()
-  var unchecked_timers = List<DefaultTimer>()
-  for id, interrupt in script.interrupts {
-    interrupts[interrupt.name.bytes] = id
-    some(Timer { from, period }) = interrupt.timer else continue
-    ticks.push(Tick { time: from else 0, interrupt: id, period }, is_earlier)
-    if from is none {
-      unchecked_timers.push(DefaultTimer { name: interrupt.name, period })
-    }
-  }
-
-  Feed { interrupts, ticks, unchecked_timers, until }
+  for id, interrupt in script.interrupts { interrupts[interrupt.name.bytes] = id }
+  Feed { interrupts, timers: Timers(script), until }
 }
 
 // Reads a line such as "1.5ms wheel", and delivers its event after the ticks that are due by then.
@@ -62,53 +35,39 @@ pub fn Feed.read_line<E>(edit self, text: [u8], deliver: fn(Nanos, InterruptId) 
     else fail @invalid("{time_word.utf8_lossy()} isn't a time such as 40us or 1.5ms")
   interrupt =
     @interrupts.get(name) else fail @invalid("the script has no interrupt {name.utf8_lossy()}")
-  if time < @latest {
-    fail @invalid("{nanos.text(time)} is before the previous event, at {nanos.text(@latest)}")
+  if @latest_event is some(latest) and time < latest {
+    fail @invalid("{nanos.text(time)} is before the previous event, at {nanos.text(latest)}")
   }
 
   if @until is some(end) and time > end { fail PastTheEnd {} }
-  if not @unchecked_timers.is_empty() { @check_first_event(time) }
-  @latest = time
-  @fire_timers(time, deliver)
+  if @latest_event is none { @check_first_event(time) }
+  @latest_event = time
+  @timers.tick_through(time, deliver)
   deliver(time, interrupt)
 }
 
-fn Feed.check_first_event(edit self, time: Nanos) {
-  for timer in @unchecked_timers {
-    if time > i128(timer.period) * max_periods_before_events {
-      start = nanos.text(time)
-      gap = "more than {max_periods_before_events.with_commas()} periods of {timer.name} after 0"
-      fail @invalid("{start} is {gap}, so say when that timer starts, as with from {start}")
-    }
+fn Feed.check_first_event(self, time: Nanos) {
+  @timers.check_first_event(time) catch e { fail @invalid(e.message) }
+}
+
+// Ends a run, once there are no more events: delivers every tick that's still to come, and does all
+// the work that's left.
+pub fn Feed.finish(edit self, edit run: Run, tick_limit: Size) {
+  claim if succeeds {
+    machine.is_complete(run.computer.script, run.observer.totals.heard)
   }
 
-  @unchecked_timers.clear()
+  // Unless the user has stopped the timers, no work is spared a tick that's due before it ends.
+  claim if succeeds and old @until is none { not @timers.owes_tick_before(run.computer.now) }
+
+  @tick_to_end_of_input((time, interrupt) => run.deliver(time, interrupt))
+  if @until is none { @timers.tick_until_idle(edit run, tick_limit) }
+  run.drain()
 }
 
 // Delivers the ticks that are due by `until`, or without that, by the last event or 0.
-pub fn Feed.finish<E>(edit self, deliver: fn(Nanos, InterruptId) fails E) {
-  @fire_timers(@until else @latest, deliver)
-}
-
-fn Feed.fire_timers<E>(edit self, through: Nanos, deliver: fn(Nanos, InterruptId) fails E) {
-  while @next_tick_time() is some(time) and time <= through { @fire_next_tick(deliver) }
-}
-
-pub fn Feed.next_tick_time(self) -> Nanos? {
-  claim every time: Int {
-    @owes_tick_before(time) == (result is some(next) and next < time)
-  }
-
-  @ticks.peek()?.time
-}
-
-pub fn Feed.fire_next_tick<E>(edit self, deliver: fn(Nanos, InterruptId) fails E) {
-  tick = @ticks.peek() else panic("no timer is left")
-  deliver(tick.time, tick.interrupt)
-  match tick.time.checked_add(tick.period) {
-    some(time) => @ticks.replace_first(Tick { ..tick, time }, is_earlier)
-    none => @ticks.pop(is_earlier)  // No input lasts long enough for it to fire again.
-  }
+fn Feed.tick_to_end_of_input<E>(edit self, deliver: fn(Nanos, InterruptId) fails E) {
+  @timers.tick_through(@until else @latest_event else 0, deliver)
 }
 
 fn Feed.invalid(self, take message: Text) -> InvalidLine {

@@ -15,7 +15,7 @@ fn arrivals(script: Str, events: Str, until: Nanos? = none) -> List<(Nanos, Inte
     }
   }
 
-  feed.finish((time, interrupt) => all.push((time, interrupt)))
+  feed.tick_to_end_of_input((time, interrupt) => all.push((time, interrupt)))
   all
 }
 
