@@ -8,8 +8,8 @@ import ./timers { Timers }
 
 pub type Feed {
   interrupts: Map<List<u8>, InterruptId>,  // by name
-  pub readonly timers: Timers,
-  pub readonly until: Nanos?,
+  timers: Timers,
+  until: Nanos?,
   latest_event: Nanos? = none,
   line_number: Int = 0,
 }
@@ -52,7 +52,7 @@ fn Feed.check_first_event(self, time: Nanos) {
 
 // Ends a run, once there are no more events: delivers every tick that's still to come, and does all
 // the work that's left.
-pub fn Feed.finish(edit self, edit run: Run, tick_limit: Size) {
+pub fn Feed.finish(edit self, edit run: Run) {
   claim if succeeds {
     machine.is_complete(run.computer.script, run.observer.totals.heard)
   }
@@ -61,7 +61,7 @@ pub fn Feed.finish(edit self, edit run: Run, tick_limit: Size) {
   claim if succeeds and old @until is none { not @timers.owes_tick_before(run.computer.now) }
 
   @tick_to_end_of_input((time, interrupt) => run.deliver(time, interrupt))
-  if @until is none { @timers.tick_until_idle(edit run, tick_limit) }
+  if @until is none { @timers.tick_until_idle(edit run) }
   run.drain()
 }
 

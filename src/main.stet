@@ -64,7 +64,7 @@ fn read_events(file: cli.FileOrDash, edit events: Feed, deliver: fn(Nanos, Inter
 claim never uses Tally.record except [Observer.hear]
 
 // Returns whether every deadline was met, and no message was dropped.
-fn simulate_files(options: Options, tick_limit: Size) -> Bool {
+fn simulate_files(options: Options) -> Bool {
   // A summary is only of a whole run, in which every event, message and job was done exactly once.
   claim before report.summary(script, totals) {
     machine.is_complete(script, totals.heard) and totals.has_exact_counts()
@@ -76,17 +76,16 @@ fn simulate_files(options: Options, tick_limit: Size) -> Bool {
     read_events(file, edit events, (time, interrupt) => run.deliver(time, interrupt))
   }
 
-  events.finish(edit run, tick_limit)
+  events.finish(edit run)
 
   if run.observer.has_printed { Console.print("") }
   Console.print(report.summary(run.computer.script, run.observer.totals))
   run.observer.totals.missed() == 0 and run.observer.totals.dropped() == 0
 }
 
-// Returns the exit code. Tests of random scripts pass a small limit.
-fn run_tool(tick_limit: Size) -> u8 {
+fn main() -> u8 {
   options = cli.read<Options>("two-kernels") catch e { return cli.report(e) }
-  is_clean = simulate_files(options, tick_limit) catch e {
+  is_clean = simulate_files(options) catch e {
     message: Text = match e {
       BadInput(bad) => bad.message
       TooManyTicks(limit) => limit.message
@@ -99,5 +98,3 @@ fn run_tool(tick_limit: Size) -> u8 {
   if Stdout.flush() is :failed(_) { return io.report(3, "two-kernels: the report is incomplete") }
   if is_clean { 0 } else { 1 }
 }
-
-fn main() -> u8 { run_tool(timers.max_late_ticks) }

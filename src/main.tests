@@ -2,6 +2,7 @@
 // features/, with a file for each subject.
 import server/scenarios { CommandResult, run_command, write_file }
 import ./model
+import ./timers { FixedLimit, LateTicks }
 import ./yards { Yard }
 
 pub const yard_script: Str = embed "../examples/yard.script"
@@ -28,7 +29,11 @@ pub fn run_script(script: Str, events: Str, options: Str = "") -> CommandResult 
 
 // Many random yards never go idle, so they get the plain model's limit on late ticks.
 pub fn with_small_limit(scene: fn()) {
-  scenarios.run(() => run_tool(model.tick_limit), autostart: false, scene)
+  scenarios.run(main_with_small_limit, autostart: false, scene)
+}
+
+fn main_with_small_limit() -> u8 {
+  with LateTicks = FixedLimit { ticks: model.tick_limit } { main() }
 }
 
 // Runs the command on a random yard. Call it inside `with_small_limit`.

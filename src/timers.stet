@@ -7,8 +7,19 @@ import ./script { InterruptId, Script, Timer }
 // starts. With more, a run would seem to hang.
 const max_periods_before_events = 100_000_000
 
-// Timers may never leave the processor idle, so only this many ticks may follow the last event.
-pub const max_late_ticks = 1_000_000
+// Timers may never leave the processor idle, so only so many ticks may follow the last event. This
+// is a port so that tests of random scripts, many of which never go idle, can lower the limit.
+pub port LateTicks {
+  limit() -> Size
+}
+
+pub data FixedLimit { ticks: Size }
+
+pub FixedLimit is LateTicks {
+  fn limit(self) -> Size { @ticks }
+}
+
+default LateTicks = FixedLimit { ticks: 1_000_000 }
 
 // One of those limits would be passed.
 pub data TooManyTicks { message: Text }
@@ -58,11 +69,12 @@ pub fn Timers.tick_through<E>(edit self, time: Nanos, deliver: fn(Nanos, Interru
 }
 
 // Keeps the timers going after the last event, until the processor first has nothing to do.
-pub fn Timers.tick_until_idle(edit self, edit run: Run, limit: Size) {
+pub fn Timers.tick_until_idle(edit self, edit run: Run) {
   claim if succeeds and @next_tick_time() is some(due) {
     run.computer.is_idle() and run.computer.now <= due
   }
 
+  limit = LateTicks.limit()
   var late_ticks = 0
   while @next_tick_time() is some(due) and run.work_until(due) {
     if late_ticks == limit {
