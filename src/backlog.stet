@@ -3,7 +3,8 @@
 import ./bitmap { Bitmap }
 import ./script { InterruptId }
 
-pub type Backlog { pending: Bitmap, counts: List<Int> }
+// `pending` has the interrupts with an event waiting, so its lowest is the next to serve.
+pub type Backlog { pub readonly pending: Bitmap, counts: List<Int> }
   claim @counts.size == @pending.capacity
   claim every interrupt, count in @counts { count >= 0 and @pending.has(interrupt) == (count > 0) }
 
@@ -15,38 +16,6 @@ pub fn Backlog.new(interrupt_count: Size) -> Backlog {
 
 // Returns how many of an interrupt's events wait. None do if there's no such interrupt.
 pub fn Backlog.count(self, interrupt: InterruptId) -> Int { @counts.get(interrupt) else 0 }
-
-// Returns the first interrupt that has an event waiting.
-pub fn Backlog.next(self) -> InterruptId? {
-  claim if result is some(interrupt) { @count(interrupt) > 0 }
-  claim every interrupt: InterruptId {
-    if @count(interrupt) != 0 { result is some(next) and next <= interrupt }
-  }
-
-  @pending.lowest()
-}
-
-// Returns the first interrupt other than `skipped` that has an event waiting.
-pub fn Backlog.next_except(self, skipped: InterruptId) -> InterruptId? {
-  claim if result is some(interrupt) { @count(interrupt) > 0 and interrupt != skipped }
-  claim every interrupt: InterruptId {
-    if @count(interrupt) != 0 and interrupt != skipped {
-      result is some(next) and next <= interrupt
-    }
-  }
-
-  @pending.lowest_except(skipped)
-}
-
-// Returns the first interrupt from `start` on that has an event waiting.
-pub fn Backlog.next_from(self, start: InterruptId) -> InterruptId? {
-  claim if result is some(interrupt) { @count(interrupt) > 0 and interrupt >= start }
-  claim every interrupt: InterruptId {
-    if @count(interrupt) != 0 and interrupt >= start { result is some(next) and next <= interrupt }
-  }
-
-  @pending.lowest_from(start)
-}
 
 pub fn Backlog.post(edit self, interrupt: InterruptId) {
   claim every other: InterruptId {

@@ -49,9 +49,29 @@ pub fn Bitmap.lowest(self) -> Size? {
   claim if result is some(n) { @has(n) }
   claim every n in 0..(result else @capacity) { not @has(n) }
 
-  for group, nonzero_words in @summary {
-    if nonzero_words != 0 {
-      at = 64 * group + lowest_bit(nonzero_words)
+  @scan_from_word(0)
+}
+
+// Returns the lowest member that's at least `start`.
+pub fn Bitmap.lowest_from(self, start: Size) -> Size? {
+  claim if result is some(n) { @has(n) and n >= start }
+  claim every n in start..(result else @capacity) { not @has(n) }
+
+  if start >= @capacity { return none }
+  own = start / 64
+  own_word = without_bits_below(@words[own], start % 64)
+  if own_word != 0 { return 64 * own + lowest_bit(own_word) }
+  @scan_from_word(own + 1)
+}
+
+// Returns the lowest member in the word at `first` or a later one. It's inline so that `lowest`
+// pays nothing for masking the summary.
+inline fn Bitmap.scan_from_word(self, first: Size) -> Size? {
+  for group in first / 64..@summary.size {
+    first_bit = if group == first / 64 { first % 64 } else { 0 }
+    candidates = without_bits_below(@summary[group], first_bit)
+    if candidates != 0 {
+      at = 64 * group + lowest_bit(candidates)
       return 64 * at + lowest_bit(@words[at])
     }
   }
@@ -59,7 +79,9 @@ pub fn Bitmap.lowest(self) -> Size? {
   none
 }
 
-// Returns what `lowest` would if `skipped` were removed.
+// Returns what `lowest` would if `skipped` were removed. This has its own scan for speed. Calling
+// `lowest` and then `lowest_from` would scan twice at each step while a named mask holds an event
+// back, which slows such a run by a fiftieth.
 pub fn Bitmap.lowest_except(self, skipped: Int) -> Size? {
   require 0 <= skipped < @capacity
   claim if result is some(n) { @has(n) and n != skipped }
@@ -73,28 +95,6 @@ pub fn Bitmap.lowest_except(self, skipped: Int) -> Size? {
     if candidates != 0 {
       at = 64 * group + lowest_bit(candidates)
       return 64 * at + lowest_bit(if at == own { own_word } else { @words[at] })
-    }
-  }
-
-  none
-}
-
-// Returns the lowest member that's at least `start`.
-pub fn Bitmap.lowest_from(self, start: Size) -> Size? {
-  claim if result is some(n) { @has(n) and n >= start }
-  claim every n in start..(result else @capacity) { not @has(n) }
-
-  if start >= @capacity { return none }
-  own = start / 64
-  own_word = without_bits_below(@words[own], start % 64)
-  if own_word != 0 { return 64 * own + lowest_bit(own_word) }
-
-  next = own + 1
-  for group in next / 64..@summary.size {
-    candidates = without_bits_below(@summary[group], if group == next / 64 { next % 64 } else { 0 })
-    if candidates != 0 {
-      at = 64 * group + lowest_bit(candidates)
-      return 64 * at + lowest_bit(@words[at])
     }
   }
 

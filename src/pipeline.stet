@@ -60,11 +60,11 @@ pub inline fn Pipeline.due(self, kernel: Kernel) -> InterruptId? {
 
   stage = @stages.of(kernel)
   if stage.running is some(interrupt) { return interrupt }
-  if kernel == :urgent { return stage.waiting.next() }
+  if kernel == :urgent { return stage.waiting.pending.lowest() }
   match @mask {
-    none => stage.waiting.next()
+    none => stage.waiting.pending.lowest()
     some(:all) => none
-    some(:only(interrupt)) => stage.waiting.next_except(interrupt)
+    some(:only(interrupt)) => stage.waiting.pending.lowest_except(interrupt)
   }
 }
 

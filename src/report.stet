@@ -72,8 +72,9 @@ fn waiting(machine: Machine, interrupt: InterruptId) -> Int {
 }
 
 fn replay_list(machine: Machine) -> Text {
+  pending = machine.pipeline.stages.ordinary.waiting.pending
   var parts = List<Text>(), start: InterruptId = 0
-  while machine.pipeline.stages.ordinary.waiting.next_from(start) is some(interrupt) {
+  while pending.lowest_from(start) is some(interrupt) {
     parts.push("{waiting(machine, interrupt)} {machine.script.interrupts[interrupt].name}")
     start = interrupt + 1
   }
