@@ -10,7 +10,9 @@ const kept_room = 16
 
 pub type Arrivals {
   series: Deque<Series> = Deque(),
-  most_series: Size = 0,  // as `trim` has seen, since it last gave room back
+  // The most that `trim` has seen since it last gave room back. `push` doesn't update this, so that
+  // it stays cheap. No peak is missed, since only `pop` removes a series, and it then looks.
+  most_series: Size = 0,
   pub readonly size: Size = 0,
 }
   claim @size == @times().size
@@ -63,6 +65,8 @@ pub fn Arrivals.pop(edit self) -> Nanos? {
       count: series.count - 1,
     })
   } else if max(@most_series, @series.size) >= kept_room {
+    // The deque may be large though only one of those is. `most_series` lags behind one that has
+    // just grown, and the size is small in one that has nearly drained.
     @trim()
   }
 
