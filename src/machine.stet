@@ -112,7 +112,7 @@ pub fn Machine.deliver<E>(
   if time > @now { @run(time, tell) }
 
   // The clock skips ahead only while there's nothing to do.
-  prove @now == time or @activity() is :idle
+  prove @now == time or @is_idle()
   @receive(time, interrupt)
   tell(self, :arrived(interrupt))
 }
@@ -137,7 +137,7 @@ pub fn Machine.work_until<E>(edit self, time: Nanos, tell: fn(Machine, Notice) f
 
   // As in `deliver`, the events of one instant all arrive before any of them is passed on.
   if time > @now { @run(time, tell) }
-  @activity() is not :idle
+  not @is_idle()
 }
 
 // Runs the machine until it has no work left.
@@ -157,13 +157,13 @@ pub fn Machine.drain<E>(edit self, tell: fn(Machine, Notice) fails E) {
   claim identical(@script, old @script)
 
   @run(Int.max_value(), tell)
-  if @activity() is not :idle { fail OutOfTime {} }
+  if not @is_idle() { fail OutOfTime {} }
 }
 
 fn Machine.run<E>(edit self, limit: Nanos, tell: fn(Machine, Notice) fails E) {
   claim identical(@script, old @script)
   claim every interrupt: InterruptId { @arrivals(interrupt) == (old self).arrivals(interrupt) }
-  claim if succeeds { @now == limit or @activity() is :idle }
+  claim if succeeds { @now == limit or @is_idle() }
   claim if (old self).is_idle() { @now == old @now }
 
   loop {
@@ -174,6 +174,8 @@ fn Machine.run<E>(edit self, limit: Nanos, tell: fn(Machine, Notice) fails E) {
     }
   }
 }
+
+pub inline fn Machine.is_idle(self) -> Bool { @activity() is :idle }
 
 // Whether an event that the urgent kernel has just finished with has to wait for an `unmask`.
 pub fn Machine.defers(self, interrupt: InterruptId) -> Bool {
@@ -236,7 +238,7 @@ fn Machine.step(edit self, limit: Nanos) -> Outcome {
   claim old @now <= @now <= limit
   claim identical(@script, old @script)
   claim @history == if result is :noticed(notice) { old @history + [notice] } else { old @history }
-  claim if result is :paused { @now == limit or (old self).activity() is :idle }
+  claim if result is :paused { @now == limit or (old self).is_idle() }
 
   // Only what was chosen gets the processor, and any notice is about that.
   claim match (old self).activity() {
@@ -581,8 +583,6 @@ pub spec fn all_sends(history: [Notice], queue: Int) -> Int {
     + sends(history, queue, :overwrote)
     + sends(history, queue, :dropped)
 }
-
-pub spec fn Machine.is_idle(self) -> Bool { @activity() is :idle }
 
 spec fn Machine.waiting(self, queue: QueueId) -> Int { @mailboxes.get(queue)?.waiting else 0 }
 
