@@ -6,6 +6,8 @@ import ./pipeline { Pipeline }
 import ./scheduler { Scheduler }
 import ./script { Action, Fate, InterruptId, Mask, QueueId, Script, TaskId }
 
+part rules/terms, rules/urgent, rules/masks
+
 pub type Notice =
   | arrived(InterruptId)
   | started(Kernel, InterruptId)  // a handler
@@ -186,26 +188,8 @@ type Activity = handler(Kernel, InterruptId) | task(TaskId) | idle
 
 // Decides who has the processor. As calls, this and `step_task` would slow every run by a tenth.
 inline fn Machine.activity(self) -> Activity {
-  // Nothing ordinary runs while the urgent kernel has an event or a job.
-  claim if @has_urgent_work() {
-    match result {
-      :handler(kernel, _) => kernel == :urgent
-      :task(task) => task < @scheduler.members.size and @scheduler.members[task].kernel == :urgent
-      :idle => false
-    }
-  }
-
-  // Unless a mask holds them back, the ordinary kernel's events go before its tasks, and are never
-  // left behind.
-  claim every interrupt: InterruptId {
-    if @owed(:ordinary, interrupt) > 0 and not @pipeline.holds_back(interrupt) {
-      match result {
-        :handler(_, _) => true
-        :task(task) => task < @scheduler.members.size and @scheduler.members[task].kernel == :urgent
-        :idle => false
-      }
-    }
-  }
+  claim @chooses_urgent_work_first(result)
+  claim @chooses_unmasked_events_before_tasks(result)
 
   // Within a kernel, handlers go before tasks, and the lowest interrupt or task goes first.
   // Only the mask changes that.
@@ -240,10 +224,12 @@ fn Machine.step(edit self, limit: Nanos) -> Outcome {
   claim @history == if result is :noticed(notice) { old @history + [notice] } else { old @history }
   claim if result is :paused { @now == limit or (old self).is_idle() }
 
+  spec turn = Turn { before: old self, chosen: (old self).activity(), limit, outcome: result }
+
   // Only what was chosen gets the processor, and any notice is about that.
   claim match (old self).activity() {
-    :handler(kernel, interrupt) => @only_handler_ran(old self, kernel, interrupt, result)
-    :task(task) => @only_task_ran(old self, task, result)
+    :handler(kernel, interrupt) => turn.only_handler_ran(self, kernel, interrupt)
+    :task(task) => turn.only_task_ran(self, task)
     :idle => result is :paused and identical(self, old self)
   }
 
@@ -255,88 +241,18 @@ fn Machine.step(edit self, limit: Nanos) -> Outcome {
     :idle => true
   }
 
-  // The next three don't mention the choice, so they'd catch a mistake in it too. Nothing ordinary
-  // moves while the urgent kernel has an event or a job.
-  claim if (old self).has_urgent_work() {
-    @running(:ordinary) == (old self).running(:ordinary)
-      and @handler_spent.ordinary == old @handler_spent.ordinary
-      and every task: TaskId { @stood_still_if_ordinary(old self, task) }
-  }
+  // rules/urgent.stet
+  claim turn.keeps_ordinary_work_behind_urgent(self)
+  claim turn.starts_urgent_handler_at_once(self)
+  claim turn.lets_urgent_handler_finish(self)
+  claim turn.passes_ordinary_events_straight_on(self)
 
-  // No ordinary task moves until the replay's last handler has ended. Nor does the one that masked,
-  // while there's a handler to run for an interrupt that it didn't mask.
-  claim if (old self).has_unmasked_events() {
-    every task: TaskId { @stood_still_if_ordinary(old self, task) }
-  }
-
-  // While a task has masked, no other ordinary task moves.
-  claim if old @masked_by is some(masker) {
-    every task: TaskId { task == masker or @stood_still_if_ordinary(old self, task) }
-  }
-
-  // Whatever the ordinary kernel is doing, a waiting urgent handler starts at once, unless another
-  // is running. One that's running gets all of the processor's time until it's done.
-  claim every interrupt: InterruptId {
-    if (old self).owed(:urgent, interrupt) > 0
-        and (old self).running(:urgent) is none
-        and old @now < limit {
-      result is :noticed(:started(:urgent, first)) and first <= interrupt and @now == old @now
-    }
-  }
-
-  claim if (old self).running(:urgent) is some(interrupt) and old @now < limit {
-    interrupt < @script.interrupts.size
-      and if (old self).urgent_end(interrupt) <= limit {
-        result == :noticed(:handled(:urgent, interrupt))
-          and @now == (old self).urgent_end(interrupt)
-          and @running(:urgent) is none
-          and @handler_spent.urgent == 0
-      } else {
-        result is :paused
-          and @running(:urgent) == interrupt
-          and @urgent_end(interrupt) == (old self).urgent_end(interrupt)
-      }
-  }
-
-  // Masking one interrupt never keeps another waiting. Its ordinary handler starts at once, unless
-  // there's urgent work or another handler goes first.
-  claim if old @pipeline.mask is some(:only(named))
-      and not (old self).has_urgent_work()
-      and (old self).running(:ordinary) is none
-      and old @now < limit {
-    every interrupt: InterruptId {
-      if interrupt != named and (old self).owed(:ordinary, interrupt) > 0 {
-        result is :noticed(:started(:ordinary, first))
-          and first != named
-          and first <= interrupt
-          and @now == old @now
-      }
-    }
-  }
-
-  // Only an event that has an urgent handler can keep urgent jobs waiting as the next event
-  // arrives.
-  claim if result is :paused and (old self).activity() is :handler(:urgent, interrupt) {
-    @script.interrupts.get(interrupt)?.handler_time.urgent is not none
-  }
-
-  // No ordinary handler starts under a mask that covers it, and only a task's mask and unmask steps
-  // change the mask.
-  claim if result is :noticed(:started(:ordinary, interrupt)) {
-    not (old @pipeline).holds_back(interrupt)
-  }
-
-  claim @pipeline.mask == match result {
-    :noticed(:masked(_, mask)) => some(mask)
-    :noticed(:unmasked(_)) => none
-    else => old @pipeline.mask
-  }
-
-  claim @masked_by == match result {
-    :noticed(:masked(task, _)) => some(task)
-    :noticed(:unmasked(_)) => none
-    else => old @masked_by
-  }
+  // rules/masks.stet
+  claim turn.starts_no_masked_handler()
+  claim turn.starts_unnamed_handler_at_once(self)
+  claim turn.replays_before_any_ordinary_task(self)
+  claim turn.keeps_other_tasks_out_under_mask(self)
+  claim turn.masks_only_as_reported(self)
 
   // Each handler that starts ends once, before the next in its kernel starts.
   claim every kernel: Kernel {
@@ -545,8 +461,6 @@ fn work(time: Nanos, edit spent: Nanos, edit now: Nanos, limit: Nanos) -> Bool {
   true
 }
 
-// These are terms for the claims above.
-
 // Every event that arrived was handled exactly once by the urgent kernel, and exactly once by the
 // ordinary one if that has a handler for it. Each message was read, dropped or overwritten. Each
 // task finished one job for each of its events, or each message that it read.
@@ -604,96 +518,38 @@ spec fn Machine.reached(self, kernel: Kernel, interrupt: InterruptId) -> Int {
   }
 }
 
-spec fn Machine.owed(self, kernel: Kernel, interrupt: InterruptId) -> Int {
-  @pipeline.owed(kernel, interrupt)
-}
-
-spec fn Machine.running(self, kernel: Kernel) -> InterruptId? {
-  @pipeline.stages.of(kernel).running
-}
-
-spec fn Machine.has_events(self, kernel: Kernel) -> Bool {
-  @running(kernel) is not none or any interrupt: InterruptId { @owed(kernel, interrupt) > 0 }
-}
-
-// An ordinary handler is running, or an event that no mask holds back is waiting for one.
-spec fn Machine.has_unmasked_events(self) -> Bool {
-  @running(:ordinary) is not none or any interrupt: InterruptId {
-    @owed(:ordinary, interrupt) > 0 and not @pipeline.holds_back(interrupt)
-  }
-}
-
-spec fn Machine.has_urgent_work(self) -> Bool {
-  @has_events(:urgent)
-    or any member in @scheduler.members { member.kernel == :urgent and member.jobs > 0 }
-}
-
-spec fn Machine.jobs(self, task: TaskId) -> Int { @scheduler.members.get(task)?.jobs else 0 }
-
-spec fn Machine.kernel_of(self, task: TaskId) -> Kernel? { @scheduler.members.get(task)?.kernel }
-
-// The queue from which a task has to take a message before it can go on.
-spec fn Machine.next_read(self, task: TaskId) -> QueueId? {
-  :queue(queue) = (try @script.tasks.get(task)).source else return none
-  if (try @mailboxes.get(queue)).is_being_read { none } else { queue }
-}
-
-// Since `before`, a task has had no time, taken no step or message, not crossed and finished no
-// job.
-spec fn Machine.stood_still(self, before: Machine, task: TaskId) -> Bool {
-  @positions.get(task) == before.positions.get(task)
-    and @next_read(task) == before.next_read(task)
-    and @kernel_of(task) == before.kernel_of(task)
-    and @jobs(task) >= before.jobs(task)
-}
-
-spec fn Machine.stood_still_if_ordinary(self, before: Machine, task: TaskId) -> Bool {
-  if before.kernel_of(task) == :ordinary { @stood_still(before, task) }
-}
-
-spec fn Machine.only_handler_ran(
+spec fn Turn.only_handler_ran(
   self,
-  before: Machine,
+  after: Machine,
   kernel: Kernel,
   interrupt: InterruptId,
-  outcome: Outcome,
 ) -> Bool {
   other: Kernel = if kernel == :urgent { :ordinary } else { :urgent }
-  is_its_outcome = outcome == :paused
-    or outcome == :noticed(:started(kernel, interrupt))
-    or outcome == :noticed(:handled(kernel, interrupt))
+  is_its_outcome = @outcome == :paused
+    or @outcome == :noticed(:started(kernel, interrupt))
+    or @outcome == :noticed(:handled(kernel, interrupt))
   is_its_outcome
-    and @handler_spent.of(other) == before.handler_spent.of(other)
-    and every task: TaskId { @stood_still(before, task) }
+    and after.handler_spent.of(other) == @before.handler_spent.of(other)
+    and every task: TaskId { @stood_still(after, task) }
 }
 
-spec fn Machine.only_task_ran(self, before: Machine, task: TaskId, outcome: Outcome) -> Bool {
-  is_its_outcome = match outcome {
+spec fn Turn.only_task_ran(self, after: Machine, task: TaskId) -> Bool {
+  is_its_outcome = match @outcome {
     :paused | :worked => true
     :noticed(:masked(id, _) | :unmasked(id) | :crossed(id, _, _) | :finished(id)) => id == task
     :noticed(:sent(id, _, _, _)) => id == task
-    :noticed(:read(queue)) => before.next_read(task) == queue
+    :noticed(:read(queue)) => @before.next_read(task) == queue
     :noticed(:arrived(_) | :started(_, _) | :handled(_, _)) => false
   }
 
   is_its_outcome
-    and identical(@pipeline.stages, before.pipeline.stages)
-    and @handler_spent == before.handler_spent
-    and every other: TaskId { other == task or @stood_still(before, other) }
-}
-
-// When the running urgent handler will end, if nothing takes the processor from it.
-spec fn Machine.urgent_end(self, interrupt: InterruptId) -> Int {
-  @now + (@script.interrupts.get(interrupt)?.handler_time.urgent else 0) - @handler_spent.urgent
+    and identical(after.pipeline.stages, @before.pipeline.stages)
+    and after.handler_spent == @before.handler_spent
+    and every other: TaskId { other == task or @stood_still(after, other) }
 }
 
 spec fn Machine.is_at(self, task: TaskId, step: Size) -> Bool {
   task < @scheduler.members.size and @positions.get(task)?.step == step
-}
-
-// What the step that a task is at does.
-spec fn Machine.action(self, task: TaskId) -> Action? {
-  (try @script.tasks.get(task)).steps.get((try @positions.get(task)).step)?.action
 }
 
 // The kernel that a task has to be in for the step that it's at.
