@@ -1,12 +1,20 @@
 // The processor, and the two kernels that share it. Like a real kernel, it keeps no history, except
 // in proofs. It says what happens as notices, and whoever listens can time them.
+//
+// The rules that it's proved to keep are spelled out in rules/, with a file for each subject.
 import ./kernel { Kernel, PerKernel }
 import ./nanos { Nanos }
 import ./pipeline { Pipeline }
 import ./scheduler { Scheduler }
 import ./script { Action, Fate, InterruptId, Mask, QueueId, Script, TaskId }
 
-part rules/terms, rules/urgent, rules/masks
+part rules/terms
+part rules/turns
+part rules/urgent
+part rules/masks
+part rules/counts
+part rules/queues
+part rules/crossings
 
 pub type Notice =
   | arrived(InterruptId)
@@ -42,43 +50,20 @@ pub type Machine {
   masked_by: TaskId? = none,
   pub readonly history: History = proof_only([]),
 }
+  // The fields agree with each other.
   claim @scheduler.members.size == @script.tasks.size and @positions.size == @script.tasks.size
   claim @mailboxes.size == @script.queues.size
   claim (@pipeline.mask is none) == (@masked_by is none)
   claim every kernel: Kernel {
     if @pipeline.stages.of(kernel).running is none { @handler_spent.of(kernel) == 0 }
   }
-  // At every moment, each event that has reached a kernel is waiting, being handled or done.
-  claim every kernel: Kernel, interrupt: InterruptId {
-    @reached(kernel, interrupt)
-      == @owed(kernel, interrupt) + @history.count_of(:started(kernel, interrupt))
-  }
-  claim every kernel: Kernel, interrupt: InterruptId {
-    @history.count_of(:started(kernel, interrupt))
-      == Int(@running(kernel) == interrupt) + @history.count_of(:handled(kernel, interrupt))
-  }
-  // Each event that's done has given each of its tasks a job, which is owed or finished.
-  claim every id, task in @script.tasks {
-    if task.source is :interrupt(interrupt) {
-      @history.count_of(:handled(task.home, interrupt))
-        == @jobs(id) + @history.count_of(:finished(id))
-    }
-  }
-  // No queue ever has more waiting than it holds.
-  claim every id, queue in @script.queues { @waiting(id) <= queue.holds }
-  // Each message that found room is waiting or has been read, unless a later one took its place.
-  claim every id: QueueId {
-    sends(@history, id, :queued) == @waiting(id) + @history.count_of(:read(id))
-  }
-  // A reader owes a job for each message that's waiting, and has begun one for each that it has
-  // read.
-  claim every id, queue in @script.queues {
-    @jobs(queue.reader) == @waiting(id) + Int(@is_being_read(id))
-  }
-  claim every id, queue in @script.queues {
-    @history.count_of(:read(id))
-      == Int(@is_being_read(id)) + @history.count_of(:finished(queue.reader))
-  }
+  // rules/counts.stet
+  claim @accounts_for_every_event()
+  claim @accounts_for_every_job()
+  // rules/queues.stet
+  claim @has_no_overfull_queue()
+  claim @accounts_for_every_message()
+  claim @has_one_job_for_each_message()
 
 pub fn Machine.new(take script: Script) -> Machine {
   claim result.history.is_empty() and identical(result.script, old script)
@@ -188,22 +173,9 @@ type Activity = handler(Kernel, InterruptId) | task(TaskId) | idle
 
 // Decides who has the processor. As calls, this and `step_task` would slow every run by a tenth.
 inline fn Machine.activity(self) -> Activity {
-  claim @chooses_urgent_work_first(result)
-  claim @chooses_unmasked_events_before_tasks(result)
-
-  // Within a kernel, handlers go before tasks, and the lowest interrupt or task goes first.
-  // Only the mask changes that.
-  claim if result is :handler(kernel, interrupt) and @running(kernel) is none {
-    every lower in 0..interrupt {
-      @owed(kernel, lower) == 0 or (kernel == :ordinary and @pipeline.holds_back(lower))
-    }
-  }
-
-  claim if result is :task(task) and task != @masked_by {
-    @jobs(task) > 0 and not @has_events(:urgent) and every earlier in 0..task {
-      @jobs(earlier) == 0 or @kernel_of(earlier) != @kernel_of(task)
-    }
-  }
+  claim @chooses_urgent_work_first(result)             // rules/urgent.stet
+  claim @chooses_unmasked_events_before_tasks(result)  // rules/masks.stet
+  claim @chooses_in_order(result)                      // rules/turns.stet
 
   if @pipeline.due(:urgent) is some(interrupt) { return :handler(:urgent, interrupt) }
   if @scheduler.next(:urgent) is some(task) { return :task(task) }
@@ -226,20 +198,10 @@ fn Machine.step(edit self, limit: Nanos) -> Outcome {
 
   spec turn = Turn { before: old self, chosen: (old self).activity(), limit, outcome: result }
 
-  // Only what was chosen gets the processor, and any notice is about that.
-  claim match (old self).activity() {
-    :handler(kernel, interrupt) => turn.only_handler_ran(self, kernel, interrupt)
-    :task(task) => turn.only_task_ran(self, task)
-    :idle => result is :paused and identical(self, old self)
-  }
-
-  // All of the time that passes goes to what was chosen, which is done when it has had just what
-  // the script says. A task takes its steps in order, and its job ends only at `end`.
-  claim match (old self).activity() {
-    :handler(kernel, interrupt) => @handler_got_the_time(old self, kernel, interrupt, result)
-    :task(task) => @task_followed_its_script(old self, task, result)
-    :idle => true
-  }
+  // rules/turns.stet
+  claim turn.runs_only_the_chosen(self)
+  claim turn.gives_handler_its_time(self)
+  claim turn.follows_the_script(self)
 
   // rules/urgent.stet
   claim turn.keeps_ordinary_work_behind_urgent(self)
@@ -254,84 +216,18 @@ fn Machine.step(edit self, limit: Nanos) -> Outcome {
   claim turn.keeps_other_tasks_out_under_mask(self)
   claim turn.masks_only_as_reported(self)
 
-  // Each handler that starts ends once, before the next in its kernel starts.
-  claim every kernel: Kernel {
-    if result is :noticed(:started(starter, interrupt)) and starter == kernel {
-      (old self).running(kernel) is none and @running(kernel) == interrupt
-    } else if result is :noticed(:handled(ender, interrupt)) and ender == kernel {
-      (old self).running(kernel) == interrupt and @running(kernel) is none
-    } else {
-      @running(kernel) == (old self).running(kernel)
-    }
-  }
+  // rules/counts.stet
+  claim turn.ends_each_handler_once(self)
+  claim turn.counts_events_exactly(self)
+  claim turn.counts_jobs_exactly(self)
 
-  // Counts are exact. One falls only as its handler starts, and the ordinary kernel's rises only as
-  // the urgent kernel finishes with an event.
-  claim every interrupt: InterruptId {
-    @owed(:urgent, interrupt)
-      == (old self).owed(:urgent, interrupt) - Int(result == :noticed(:started(:urgent, interrupt)))
-  }
+  // rules/queues.stet
+  claim turn.sends_at_once(self)
+  claim turn.loses_messages_only_when_full(self)
 
-  claim every interrupt: InterruptId {
-    @owed(:ordinary, interrupt)
-      == (old self).owed(:ordinary, interrupt)
-        - Int(result == :noticed(:started(:ordinary, interrupt)))
-        + Int(
-          result == :noticed(:handled(:urgent, interrupt))
-            and @script.has_ordinary_handler(interrupt)
-        )
-  }
-
-  // A handler that ends gives each task that's declared on it exactly one job, and so does a
-  // message that finds room in its queue. A task gets no other, and loses one only by finishing it.
-  claim every id, task in @script.tasks {
-    @jobs(id)
-      == (old self).jobs(id)
-        + Int(result is :noticed(:handled(kernel, interrupt)) and task.is_on(kernel, interrupt))
-        + Int(result is :noticed(:sent(_, _, queue, :queued)) and task.source == :queue(queue))
-        - Int(result == :noticed(:finished(id)))
-  }
-
-  // A task that has the processor and is at a send gets through it at once, in the kernel that it's
-  // in, whatever the queue, the reader and the mask are doing.
-  claim if (old self).activity() is :task(task)
-      and (old self).next_read(task) is none
-      and (old self).action(task) is :send(queue) {
-    result is :noticed(:sent(sender, _, target, _))
-      and sender == task
-      and target == queue
-      and @now == old @now
-      and @kernel_of(task) == (old self).kernel_of(task)
-  }
-
-  // A message is lost only at a full queue, and in the way that the queue was declared.
-  claim if result is :noticed(:sent(_, _, id, fate)) {
-    @script.queues.get(id) is some(queue) and match fate {
-      :queued => (old self).waiting(id) < queue.holds
-      :overwrote => (old self).waiting(id) == queue.holds and queue.overwrites
-      :dropped => (old self).waiting(id) == queue.holds and not queue.overwrites
-    }
-  }
-
-  // A task changes kernel exactly when that's reported, and the report names the step that it's at,
-  // which needs the other kernel.
-  claim @scheduler.members.size == old @scheduler.members.size
-  claim every task, member in @scheduler.members {
-    (member.kernel != (old self).scheduler.members[task].kernel)
-      == (result is :noticed(:crossed(moved, _, _)) and moved == task)
-  }
-
-  claim if result is :noticed(:crossed(task, to, step)) {
-    @is_at(task, step) and @needs(task) == to and @scheduler.members[task].kernel == to
-  }
-
-  // A task only gets through any of a step in the kernel that the step needs.
-  claim @positions.size == old @positions.size
-  claim every task, position in @positions {
-    if position != (old self).positions[task] and (old self).needs(task) is some(kernel) {
-      task < @scheduler.members.size and (old self).scheduler.members[task].kernel == kernel
-    }
-  }
+  // rules/crossings.stet
+  claim turn.reports_every_crossing(self)
+  claim turn.takes_steps_in_their_own_kernel(self)
 
   match @activity() {
     :handler(kernel, interrupt) => @step_handler(kernel, interrupt, limit)
@@ -459,157 +355,4 @@ fn work(time: Nanos, edit spent: Nanos, edit now: Nanos, limit: Nanos) -> Bool {
   if spent < time { return false }
   spent = 0
   true
-}
-
-// Every event that arrived was handled exactly once by the urgent kernel, and exactly once by the
-// ordinary one if that has a handler for it. Each message was read, dropped or overwritten. Each
-// task finished one job for each of its events, or each message that it read.
-pub spec fn is_complete(script: Script, history: [Notice]) -> Bool {
-  are_events_done = every kernel: Kernel, interrupt: InterruptId {
-    is_meant = kernel == :urgent or script.has_ordinary_handler(interrupt)
-    events = if is_meant { history.count_of(:arrived(interrupt)) } else { 0 }
-    history.count_of(:started(kernel, interrupt)) == events
-      and history.count_of(:handled(kernel, interrupt)) == events
-  }
-
-  are_messages_done = every id, queue in script.queues {
-    all_sends(history, id)
-        == history.count_of(:read(id))
-          + sends(history, id, :dropped)
-          + sends(history, id, :overwrote)
-      and history.count_of(:finished(queue.reader)) == history.count_of(:read(id))
-  }
-
-  are_events_done and are_messages_done and every id, task in script.tasks {
-    if task.source is :interrupt(interrupt) {
-      history.count_of(:finished(id)) == history.count_of(:handled(task.home, interrupt))
-    }
-  }
-}
-
-// How many sends to a queue had this fate.
-pub spec fn sends(history: [Notice], queue: Int, fate: Fate) -> Int {
-  history.count(notice => notice is :sent(_, _, target, own) and target == queue and own == fate)
-}
-
-pub spec fn all_sends(history: [Notice], queue: Int) -> Int {
-  sends(history, queue, :queued)
-    + sends(history, queue, :overwrote)
-    + sends(history, queue, :dropped)
-}
-
-spec fn Machine.waiting(self, queue: QueueId) -> Int { @mailboxes.get(queue)?.waiting else 0 }
-
-spec fn Machine.is_being_read(self, queue: QueueId) -> Bool {
-  @mailboxes.get(queue)?.is_being_read == true
-}
-
-spec fn Machine.arrivals(self, interrupt: InterruptId) -> Int {
-  @history.count_of(:arrived(interrupt))
-}
-
-// How many of an interrupt's events have ever reached a kernel.
-spec fn Machine.reached(self, kernel: Kernel, interrupt: InterruptId) -> Int {
-  if kernel == :urgent { return @arrivals(interrupt) }
-  if @script.has_ordinary_handler(interrupt) {
-    @history.count_of(:handled(:urgent, interrupt))
-  } else {
-    0
-  }
-}
-
-spec fn Turn.only_handler_ran(
-  self,
-  after: Machine,
-  kernel: Kernel,
-  interrupt: InterruptId,
-) -> Bool {
-  other: Kernel = if kernel == :urgent { :ordinary } else { :urgent }
-  is_its_outcome = @outcome == :paused
-    or @outcome == :noticed(:started(kernel, interrupt))
-    or @outcome == :noticed(:handled(kernel, interrupt))
-  is_its_outcome
-    and after.handler_spent.of(other) == @before.handler_spent.of(other)
-    and every task: TaskId { @stood_still(after, task) }
-}
-
-spec fn Turn.only_task_ran(self, after: Machine, task: TaskId) -> Bool {
-  is_its_outcome = match @outcome {
-    :paused | :worked => true
-    :noticed(:masked(id, _) | :unmasked(id) | :crossed(id, _, _) | :finished(id)) => id == task
-    :noticed(:sent(id, _, _, _)) => id == task
-    :noticed(:read(queue)) => @before.next_read(task) == queue
-    :noticed(:arrived(_) | :started(_, _) | :handled(_, _)) => false
-  }
-
-  is_its_outcome
-    and identical(after.pipeline.stages, @before.pipeline.stages)
-    and after.handler_spent == @before.handler_spent
-    and every other: TaskId { other == task or @stood_still(after, other) }
-}
-
-spec fn Machine.is_at(self, task: TaskId, step: Size) -> Bool {
-  task < @scheduler.members.size and @positions.get(task)?.step == step
-}
-
-// The kernel that a task has to be in for the step that it's at.
-spec fn Machine.needs(self, task: TaskId) -> Kernel? {
-  declared = try @script.tasks.get(task)
-  match try @action(task) {
-    :compute(_) | :send(_) => none
-    :service(kernel, _) => kernel
-    :mask(_) | :unmask => Kernel.ordinary
-    :end => declared.home
-  }
-}
-
-spec fn Machine.handler_got_the_time(
-  self,
-  before: Machine,
-  kernel: Kernel,
-  interrupt: InterruptId,
-  outcome: Outcome,
-) -> Bool {
-  spent = before.handler_spent.of(kernel) + (@now - before.now)
-  if outcome is :noticed(:handled(_, _)) {
-    spent == (@script.interrupts.get(interrupt)?.handler_time.of(kernel) else 0)
-  } else {
-    spent == @handler_spent.of(kernel)
-  }
-}
-
-spec fn Machine.task_followed_its_script(
-  self,
-  before: Machine,
-  task: TaskId,
-  outcome: Outcome,
-) -> Bool {
-  (some(from), some(to)) = (before.positions.get(task), @positions.get(task)) else return false
-  elapsed = @now - before.now
-  if before.next_read(task) is some(queue) {
-    return outcome == :noticed(:read(queue))
-      and @next_read(task) is none
-      and to == from
-      and elapsed == 0
-  }
-
-  action = before.action(task) else return false
-  match (action, outcome) {
-    (_, :noticed(:crossed(_, _, _))) => to == from and elapsed == 0
-    (:compute(time) | :service(_, time), :paused) =>
-      to.step == from.step and to.spent == from.spent + elapsed and to.spent < time
-    (:compute(time) | :service(_, time), :worked) =>
-      to.step == from.step + 1 and to.spent == 0 and from.spent + elapsed == time
-    (:mask(wanted), :noticed(:masked(_, mask))) =>
-      mask == wanted and to.step == from.step + 1 and to.spent == from.spent and elapsed == 0
-    (:unmask, :noticed(:unmasked(_))) =>
-      to.step == from.step + 1 and to.spent == from.spent and elapsed == 0
-    (:send(queue), :noticed(:sent(_, step, target, _))) => step == from.step
-      and target == queue
-      and to.step == from.step + 1
-      and to.spent == from.spent
-      and elapsed == 0
-    (:end, :noticed(:finished(_))) => to.step == 0 and to.spent == from.spent and elapsed == 0
-    else => false
-  }
 }
