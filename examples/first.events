@@ -1,0 +1,3 @@
+0s     clerk
+500us  wheel
+600us  clerk
